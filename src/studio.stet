@@ -1,0 +1,96 @@
+// The studio's places, who is in each one, and whose face the camera can see.
+import ./people { Person }
+
+pub const max_width = 6
+
+// How many levels a face takes up.
+pub const face_height = 2
+
+// The rows, from the camera backward. `lift` is how far a row raises whoever is in it.
+pub table Row | lift: u8 | is_seated: Bool {
+  mat         | 0        | true
+  bench       | 3        | true
+  floor       | 1        | false
+  step        | 4        | false
+}
+
+pub type Column = Int where 0 <= it < max_width
+pub type Width = Int where 1 <= it <= max_width
+pub data Place { row: Row, column: Column }
+
+// A person in a place.
+pub data Sitter { person: Person, place: Place }
+
+// Returns the lowest level of the face. The bottom of the picture is level 0.
+pub fn Sitter.chin(self) -> Int {
+  height = @person.height
+  Int(@place.row.lift) + if @place.row.is_seated { height.seated } else { height.standing }
+}
+
+// Returns the first level that's clear of the head and whatever is worn on it.
+pub fn Sitter.top(self) -> Int { @chin() + face_height + @person.headwear.rise }
+
+pub fn Sitter.hides(self, other: Sitter) -> Bool {
+  @place.column == other.place.column
+    and Int(@place.row) < Int(other.place.row)
+    and @top() > other.chin()
+}
+
+// A whole family in the studio. A person is known by their position in `sitters`, which stays the
+// same wherever they go.
+pub type Arrangement { pub readonly sitters: List<Sitter> = [] }
+  // No two people are in one place.
+  claim every a in 0..@sitters.size {
+    every b in 0..@sitters.size { a == b or @sitters[a].place != @sitters[b].place }
+  }
+
+pub fn Arrangement.new() -> Arrangement { Arrangement {} }
+
+pub fn Arrangement.add(edit self, take person: Person, place: Place) {
+  require @who_is_at(place) is none
+
+  @sitters.push(Sitter { person, place })
+}
+
+pub fn Arrangement.who_is_at(self, place: Place) -> Size? {
+  @sitters.find_where(sitter => sitter.place == place)
+}
+
+// Exchanges whoever is in these two places. Either may be empty, and doing it again undoes it.
+pub fn Arrangement.swap(edit self, a: Place, b: Place) {
+  // Everyone is still here, and only the people in those two places have moved.
+  claim @sitters.size == (old @sitters).size
+  claim every who, before in old @sitters {
+    @sitters[who].person == before.person
+      and @sitters[who].place
+        == if before.place == a { b } else if before.place == b { a } else { before.place }
+  }
+
+  (from_a, from_b) = (@who_is_at(a), @who_is_at(b))
+  if from_a is some(who) { @sitters[who].place = b }
+  if from_b is some(who) { @sitters[who].place = a }
+}
+
+// Returns someone who hides this person's face, or none if it shows.
+pub fn Arrangement.hider_of(self, who: Size) -> Size? {
+  @sitters.find_where(other => other.hides(@sitters[who]))
+}
+
+pub fn Arrangement.shows(self, who: Size) -> Bool {
+  // A face shows exactly when nobody in front of it, in any row, reaches past its chin.
+  claim result == every other in @sitters {
+    other.place.column != @sitters[who].place.column
+      or Int(other.place.row) >= Int(@sitters[who].place.row)
+      or other.chin() + face_height + other.person.headwear.rise <= @sitters[who].chin()
+  }
+
+  @hider_of(who) is none
+}
+
+// Two faces that both count as showing are never in the same part of the picture.
+pub proof fn shown_faces_are_apart(group: Arrangement, a: Size, b: Size) {
+  require a < group.sitters.size and b < group.sitters.size and a != b
+  require group.shows(a) and group.shows(b)
+  claim group.sitters[a].place.column != group.sitters[b].place.column
+    or (group.sitters[a].chin() - group.sitters[b].chin()).abs() >= face_height
+}
