@@ -17,4 +17,10 @@ pub table Headwear | rise: u8 | description: Str {
   headwrap         | 2        | "in a tall headwrap"
 }
 
-pub data Person { name: Text, height: Height, headwear: Headwear = :bare }
+pub data Person {
+  name: Text,
+  height: Height,
+  headwear: Headwear = :bare,
+  // How they're related to the others, such as "Awa's husband".
+  role: Text = "",
+}
