@@ -1,0 +1,126 @@
+// Makes a puzzle backward: first a good portrait, then wishes that it grants, then a muddle.
+import random { Rng }
+import ./family { Family, FamilySize }
+import ./search
+import ./studio { Arrangement, Row, Width }
+import ./wishes { Order, Wish }
+
+// `requests` counts the wishes about who is next to whom.
+data Difficulty { size: FamilySize, width: Width, prints: Size, requests: Size }
+
+table difficulty(number: Int) -> Difficulty {
+  1    => Difficulty { size: 7, width: 3, prints: 1, requests: 1 }
+  2    => Difficulty { size: 10, width: 4, prints: 2, requests: 2 }
+  3    => Difficulty { size: 12, width: 5, prints: 2, requests: 3 }
+  4    => Difficulty { size: 14, width: 5, prints: 3, requests: 4 }
+  5    => Difficulty { size: 16, width: 6, prints: 3, requests: 5 }
+  else => Difficulty { size: 18, width: 6, prints: 4, requests: 6 }
+}
+
+// A family's place in the day's line.
+pub type Number = Int where it >= 1
+
+pub type Puzzle {
+  pub readonly surname: Text,
+  // How many columns of the studio are in use.
+  pub readonly width: Width,
+  pub readonly wishes: List<Wish>,
+  pub readonly solution: Arrangement,
+  // Where everyone is when the player starts.
+  pub readonly arrival: Arrangement,
+}
+
+// The same seed and number always give the same puzzle.
+pub fn generate(seed: Int, number: Number) -> Puzzle {
+  claim result.wishes.has(:every_face)
+  claim result.wishes.all(wish => wish.is_granted(result.solution))
+  claim not result.wishes.all(wish => wish.is_granted(result.arrival))
+
+  var rng = random.stream(seed, number)
+  loop {
+    puzzle = propose(edit rng, difficulty(number)) else continue
+    if puzzle.is_fair() { return puzzle }
+  }
+}
+
+// The solution has to work, and the family mustn't arrive in one.
+fn Puzzle.is_fair(self) -> Bool {
+  @wishes.has(:every_face)
+    and @wishes.all(wish => wish.is_granted(@solution))
+    and not @wishes.all(wish => wish.is_granted(@arrival))
+}
+
+// Returns none if this family and its orders didn't make a good puzzle.
+fn propose(edit rng: Rng, level: Difficulty) -> Puzzle? {
+  clients = family.invent(edit rng, level.size)
+  customs: List<Wish> = [
+    :in_row([family.grandmother, family.grandfather], :bench),
+    :in_row([family.baby], :mat),
+  ]
+  var wanted: List<Wish> = [:every_face]
+  for order in pick_orders(edit rng, clients, level.prints) { wanted.push(:print(order)) }
+
+  wanted.extend(customs)
+
+  var solution = search.scatter(edit rng, clients.people, level.width)
+  search.improve(edit rng, edit solution, level.width, wanted)
+  if wishes.count_granted(wanted, solution) < wanted.size { return none }
+  wanted.append(try pick_requests(edit rng, solution, level.requests))
+
+  // The baby is set down safely, but the others stop wherever they like.
+  var arrival = search.scatter(edit rng, clients.people, level.width)
+  search.improve(edit rng, edit arrival, level.width, customs[1..])
+  if 3 * wishes.count_granted(wanted, arrival) > wanted.size { return none }
+
+  Puzzle { surname: clients.surname, width: level.width, wishes: wanted, solution, arrival }
+}
+
+// The first order is for three faces or more, since a pair is easy to cut out.
+fn pick_orders(edit rng: Rng, clients: Family, count: Size) -> List<Order> {
+  var orders = copy clients.possible_orders
+  rng.shuffle(edit orders)
+  large = orders.find_where(order => order.faces.size >= 3) else panic("every family has a baby")
+  orders.swap(0, large)
+  orders.truncate(count)
+  orders
+}
+
+type RequestKind = beside | behind | apart
+
+// Most requests are to be beside someone.
+const request_kinds: [RequestKind; 6] = [:beside, :beside, :apart, :behind, :beside, :beside]
+
+// Returns wishes that this arrangement grants, with nobody named in more than two of them.
+fn pick_requests(edit rng: Rng, solution: Arrangement, count: Size) -> List<Wish>? {
+  var picked = List<Wish>()
+  for kind in request_kinds[..count] {
+    candidates = possible_requests(solution, kind).filter(wish => {
+      people = wish.people()
+      people.all(who => picked.count(other => other.people().has(who)) < 2)
+        and not picked.any(other => people.all(who => other.people().has(who)))
+    })
+
+    picked.push(try rng.choice(candidates))
+  }
+
+  picked
+}
+
+// The baby has no opinions, and nobody wants to be kept away from it.
+fn possible_requests(solution: Arrangement, kind: RequestKind) -> List<Wish> {
+  var found = List<Wish>()
+  for a in 0..solution.sitters.size {
+    for b in 0..solution.sitters.size {
+      if a == b or a == family.baby or (b == family.baby and kind is :apart) { continue }
+      wish: Wish = match kind {
+        :beside => :beside(a, b)
+        :behind => :behind(a, b)
+        :apart => :apart(a, b)
+      }
+
+      if wish.is_granted(solution) { found.push(wish) }
+    }
+  }
+
+  found
+}
