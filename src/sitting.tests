@@ -1,0 +1,30 @@
+// The last families use every column, so any place is allowed.
+fn large_sitting() -> Sitting { Sitting.new(puzzle.generate(1, 6)) }
+
+test "moving each person to their place in the solution is perfect" {
+  var sitting = Sitting.new(puzzle.generate(each(0..4), each(1, 2, 3, 4, 5, 6)))
+  expect not sitting.is_perfect()
+  for who, sitter in copy sitting.puzzle.solution.sitters {
+    sitting.swap(sitting.group.sitters[who].place, sitter.place)
+  }
+
+  expect sitting.is_perfect()
+}
+
+test "undoing every move brings back the way they arrived" (moves: List<(Place, Place)>) {
+  var sitting = large_sitting()
+  for (a, b) in moves { sitting.swap(a, b) }
+
+  while sitting.undo() is not none {}
+  expect sitting.group == sitting.puzzle.arrival
+}
+
+test "nothing moves after the shot" {
+  var sitting = large_sitting()
+  (a, b) = (sitting.group.sitters[0].place, sitting.group.sitters[1].place)
+  sitting.swap(a, b)
+  sitting.shoot()
+  sitting.swap(a, b)
+  expect sitting.undo() is none
+  expect sitting.group.who_is_at(b) == 0 and sitting.group.who_is_at(a) == 1
+}
