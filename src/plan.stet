@@ -1,0 +1,33 @@
+// The seating plan below the portrait, where the player's cursor is.
+import extra/tui { Frame, Style }
+import ./app { App }
+import ./studio { Arrangement, Place, Row }
+
+// How many cells across each place takes up, which leaves a gap after the longest name.
+pub const place_width = 7
+
+// `left` is where the first column of places begins. The back row is at the top.
+pub fn draw(edit frame: Frame, left: Int, top: Int, game: App, group: Arrangement) {
+  for row in Row.all {
+    line = top + Row.all.size - 1 - Int(row)
+    frame.put(left - 6, line, row.name.pad_start(5), Style { dim: true })
+    for column in 0..game.sitting.puzzle.width {
+      place = Place { row, column }
+      who = group.who_is_at(place)
+      name = if who is some(index) { group.sitters[index].person.name } else { "·" }
+      at = left + column * place_width + (place_width - name.char_count()) / 2
+      if place != game.cursor {
+        frame.put(at, line, name, name_style(group, who))
+      } else if game.leading_from is none {
+        frame.put(at - 1, line, "[{name}]", Style { ..name_style(group, who), reverse: true })
+      } else {
+        frame.put(at - 1, line, "«{name}»", Style { color: :yellow, bold: true, reverse: true })
+      }
+    }
+  }
+}
+
+fn name_style(group: Arrangement, occupant: Size?) -> Style {
+  who = occupant else return Style { dim: true }
+  if group.shows(who) { Style {} } else { Style { color: :red, strike: true } }
+}
