@@ -37,6 +37,8 @@ pub fn invent(edit rng: Rng, size: FamilySize) -> Family {
   names =
     List.filled_by(tree.size, who => copy if tree[who].is_female { women[who] } else { men[who] })
 
+  first_outfit = rng.below(1000)
+
   var members = List<Person>()
   for who, relative in tree {
     height = if who == baby { Height.baby } else { pick_height(edit rng, relative) }
@@ -45,6 +47,9 @@ pub fn invent(edit rng: Rng, size: FamilySize) -> Family {
       height,
       headwear: pick_headwear(edit rng, height, relative.is_female),
       role: role(relative, height, names),
+      outfit: first_outfit + who,
+      complexion: rng.below(1000),
+      is_gray: relative.kin is :elder,
     })
   }
 

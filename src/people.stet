@@ -23,4 +23,8 @@ pub data Person {
   headwear: Headwear = :bare,
   // How they're related to the others, such as "Awa's husband".
   role: Text = "",
+  // The rest only changes how they're drawn. The drawing makes a look of any number.
+  outfit: Size = 0,
+  complexion: Size = 0,
+  is_gray: Bool = false,
 }

@@ -1,10 +1,8 @@
 // The seating plan below the portrait, where the player's cursor is.
 import extra/tui { Frame, Style }
 import ./app { App }
+import ./portrait { place_width }
 import ./studio { Arrangement, Place, Row }
-
-// How many cells across each place takes up, which leaves a gap after the longest name.
-pub const place_width = 7
 
 // `left` is where the first column of places begins. The back row is at the top.
 pub fn draw(edit frame: Frame, left: Int, top: Int, game: App, group: Arrangement) {
@@ -29,5 +27,5 @@ pub fn draw(edit frame: Frame, left: Int, top: Int, game: App, group: Arrangemen
 
 fn name_style(group: Arrangement, occupant: Size?) -> Style {
   who = occupant else return Style { dim: true }
-  if group.shows(who) { Style {} } else { Style { color: :red, strike: true } }
+  if group.shows(who) { Style {} } else { Style { color: :red, italic: true } }
 }

@@ -3,6 +3,7 @@ import extra/term_ui as ui
 import extra/tui { Frame, Key, Style }
 import ./app { App }
 import ./plan
+import ./portrait
 import ./studio
 
 // The game is laid out on a page of this size, in the middle of the terminal.
@@ -10,7 +11,7 @@ const page_columns = 80
 const page_rows = 24
 
 const studio_left = 6
-const plan_top = 17
+const plan_top = portrait.rows
 const help_line = 23
 
 data Direction { arrow: Key, letter: Char, right: i8 = 0, back: i8 = 0 }
@@ -59,7 +60,9 @@ fn page(game: App) -> Frame {
   var frame = Frame.new((page_columns, page_rows))
   group = game.preview()
   unused = studio.max_width - game.sitting.puzzle.width
-  left = studio_left + unused * plan.place_width / 2
+  left = studio_left + unused * portrait.place_width / 2
+  picture = portrait.draw(group, game.sitting.puzzle.width, game.sitting.puzzle.wishes)
+  picture.put_on(edit frame, left - portrait.margin, 0)
   plan.draw(edit frame, left, plan_top, game, group)
   frame.put(0, help_line, key_help(game), Style { dim: true })
   frame

@@ -1,0 +1,111 @@
+// Draws one person, seven cells wide.
+//
+// The eyes and mouth are the middle three cells at the level of the chin. Every line of a figure,
+// from its lap up to `Sitter.top`, covers those three cells, and nothing is drawn above that. So a
+// face is painted over exactly when the rules say that it's hidden.
+import ./picture { Color, Picture, color }
+import ./studio { Sitter }
+
+data Cloth { ground: Color, print: Color }
+
+fn cloth(ground: u32, print: u32) -> Cloth { Cloth { ground: color(ground), print: color(print) } }
+
+// The lists have no common factor in their sizes, so each relative gets a different combination.
+const cloths = [
+  cloth(0xE8A800, 0x8C3A00),
+  cloth(0x2F5FC4, 0xCFE0FF),
+  cloth(0xD2382E, 0xFFD970),
+  cloth(0xF0EAD8, 0x3C6EB4),
+  cloth(0x1E9A54, 0xF0F0A0),
+  cloth(0xE870A8, 0x701848),
+  cloth(0x70C4E8, 0x14487C),
+  cloth(0x8848B8, 0xF0C8FF),
+  cloth(0xF07820, 0x501800),
+  cloth(0xA8CC40, 0x28581C),
+  cloth(0x18A8A0, 0xFFFFFF),
+]
+
+const motifs = ["◆·◆·◆", "▲▼▲▼▲", "○ ○ ○", "│┊│┊│", "≈≈≈≈≈", "+ + +", "░░░░░"]
+
+const skins = [color(0xA86E44), color(0x96603A), color(0xB47C50), color(0x8A5634)]
+const black_hair = color(0x140E0C)
+const gray_hair = color(0xC8C8C4)
+const features = color(0x100804)
+
+// `chin_row` is the picture's row for the level of this person's chin.
+pub fn draw(edit canvas: Picture, left: Int, chin_row: Int, sitter: Sitter, is_content: Bool) {
+  person = sitter.person
+  dress = cloths[person.outfit % cloths.size]
+  skin = skins[person.complexion % skins.size]
+  draw_body(edit canvas, left, chin_row, sitter, dress, skin)
+
+  brow = match person.headwear {
+    :bare | :cap => if person.is_gray { gray_hair } else { black_hair }
+    :scarf | :headwrap => dress.print
+  }
+
+  if person.height is :baby {
+    canvas.paint(left, chin_row - 1, " ▗▄▄▄▖ ", brow)
+  } else {
+    canvas.paint(left, chin_row - 1, " ▐   ▌ ", brow)
+    canvas.fill(left + 2, chin_row - 1, "▀▀▀", brow, skin)
+  }
+
+  canvas.paint(left, chin_row, " ▐   ▌ ", skin)
+  canvas.fill(left + 2, chin_row, if is_content { "•‿•" } else { "•-•" }, features, skin)
+
+  match person.headwear {
+    :bare => {}
+    :cap => draw_band(edit canvas, left, chin_row - 2, " ▐   ▌ ", "┄┄┄", dress)
+    :scarf => draw_band(edit canvas, left, chin_row - 2, " ▗   ▙▘", "≈≈≈", dress)
+    :headwrap => {
+      crown = ["▜█████▛", "▝▟███▙▘", " ▟████▀"][person.outfit % 3]
+      canvas.paint(left, chin_row - 3, crown, dress.ground)
+      draw_band(edit canvas, left, chin_row - 2, " ▜   ▛ ", "▚▚▚", dress)
+    }
+  }
+}
+
+// Draws a line of cloth: an outline, and a pattern that's centered in it.
+fn draw_band(edit canvas: Picture, left: Int, row: Int, outline: Str, pattern: Str, dress: Cloth) {
+  canvas.paint(left, row, outline, dress.ground)
+  canvas.fill(left + (7 - pattern.char_count()) / 2, row, pattern, dress.print, dress.ground)
+}
+
+fn draw_body(
+  edit canvas: Picture,
+  left: Int,
+  chin_row: Int,
+  sitter: Sitter,
+  dress: Cloth,
+  skin: Color,
+) {
+  is_small = sitter.person.height is :baby | :child
+  whole_motif = motifs[sitter.person.outfit % motifs.size].char_list()
+  var motif = ""
+  for glyph in if is_small { whole_motif[1..4] } else { whole_motif[..] } { motif.push_char(glyph) }
+
+  // The rows down to the seat or the ground, and on to the feet of someone on the bench.
+  base_row = chin_row + sitter.chin() - sitter.place.row.lift
+  last_row = if sitter.place.row is :bench {
+    base_row + if is_small { 2 } else { 3 }
+  } else {
+    base_row
+  }
+
+  lap_row = if sitter.place.row is :bench { base_row + 1 } else { base_row }
+
+  for row in chin_row + 1..=last_row {
+    if row == chin_row + 1 {
+      canvas.paint(left, row, if is_small { " ▟███▙ " } else { "▗█████▖" }, dress.ground)
+      canvas.fill(left + 3, row, "▀", skin, dress.ground)
+    } else if row == last_row and sitter.place.row is not :mat {
+      canvas.paint(left, row, if is_small { "  ▀ ▀  " } else { " ▝▀ ▀▘ " }, skin)
+    } else {
+      draw_band(edit canvas, left, row, if is_small { " ▐   ▌ " } else { "▐     ▌" }, motif, dress)
+      if row == lap_row and not is_small {
+        for hand in [1, 5] { canvas.fill(left + hand, row, "▀", skin, dress.ground) }
+      }
+    }
+  }
+}

@@ -1,0 +1,46 @@
+// A grid of colored cells that can be painted in layers.
+import extra/tui { Frame, Style }
+
+pub data Color { red: u8, green: u8, blue: u8 }
+
+// Takes a color as 0xRRGGBB.
+pub fn color(code: u32) -> Color {
+  Color { red: u8.wrap(code >> 16), green: u8.wrap(code >> 8), blue: u8.wrap(code) }
+}
+
+data Cell { glyph: Char, ink: Color, paper: Color }
+
+// Row 0 is at the top.
+pub type Picture { pub readonly columns: Size, lines: List<List<Cell>> }
+
+pub fn Picture.new(columns: Size, rows: Size, paper: Color) -> Picture {
+  blank = Cell { glyph: ' ', ink: paper, paper }
+  Picture { columns, lines: List.filled(rows, List.filled(columns, blank)) }
+}
+
+// Paints a shape over whatever is behind it. A space leaves its cell alone.
+pub fn Picture.paint(edit self, column: Int, row: Int, shape: Str, ink: Color) {
+  for offset, glyph in shape.char_list() {
+    if glyph == ' ' { continue }
+    edit cell = @lines[row][column + offset]
+    cell = Cell { glyph, ink, paper: if glyph == '█' { ink } else { cell.paper } }
+  }
+}
+
+// Paints cells that nothing shows through.
+pub fn Picture.fill(edit self, column: Int, row: Int, pattern: Str, ink: Color, paper: Color) {
+  for offset, glyph in pattern.char_list() {
+    @lines[row][column + offset] = Cell { glyph, ink, paper }
+  }
+}
+
+pub fn Picture.put_on(self, edit frame: Frame, left: Int, top: Int) {
+  for row, line in @lines {
+    for column, cell in line {
+      style = Style { color: on_terminal(cell.ink), background: on_terminal(cell.paper) }
+      frame.put(left + column, top + row, "{cell.glyph}", style)
+    }
+  }
+}
+
+fn on_terminal(shade: Color) -> tui.Color { :rgb(shade.red, shade.green, shade.blue) }
