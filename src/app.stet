@@ -4,6 +4,7 @@ import ./family
 import ./puzzle { Number }
 import ./sitting { Sitting }
 import ./studio { Arrangement, Column, Place, Row }
+import ./wishes { Wish }
 
 pub type App {
   pub readonly seed: Int,
@@ -12,6 +13,8 @@ pub type App {
   pub readonly cursor: Place,
   // Where the person who is being led around came from. They haven't moved until they're placed.
   pub readonly leading_from: Place? = none,
+  // The position of the wish that's being looked at.
+  pub readonly selected: Size? = none,
 }
 
 pub fn App.new(seed: Int, number: Number) -> App {
@@ -42,8 +45,9 @@ pub fn App.pick_or_place(edit self) {
   }
 }
 
+// Calls off the move that's being tried, or else stops looking at a wish.
 pub fn App.cancel(edit self) {
-  if @leading_from.take() is some(from) { @cursor = from }
+  if @leading_from.take() is some(from) { @cursor = from } else { @selected = none }
 }
 
 // A move that's only being tried out counts as the last one.
@@ -51,3 +55,12 @@ pub fn App.undo(edit self) {
   if @leading_from is not none { return @cancel() }
   if @sitting.undo() is some(from) { @cursor = from }
 }
+
+// Steps through the wishes, with a stop at none of them between the last and the first.
+pub fn App.select_next(edit self, step: i8) {
+  count = @sitting.puzzle.wishes.size
+  next = ((@selected else count) + step).floor_mod(count + 1)
+  @selected = if next < count { next } else { none }
+}
+
+pub fn App.selected_wish(self) -> Wish? { @sitting.puzzle.wishes[try @selected] }

@@ -141,7 +141,7 @@ fn role(relative: Relative, height: Height, names: [Text]) -> Text {
 // No two of the orders are for the same faces.
 fn possible_orders(tree: [Relative], names: [Text]) -> List<Order> {
   var orders = List<Order>()
-  offer(edit orders, "The couple and their baby", [young_mother, young_father, baby])
+  offer(edit orders, "The couple and baby", [young_mother, young_father, baby])
   offer(edit orders, "The sisters", find_all(tree, it => it.kin is :child and it.is_female))
   offer(edit orders, "The brothers", find_all(tree, it => it.kin is :child and not it.is_female))
   offer(edit orders, "The grandparents", [grandmother, grandfather])

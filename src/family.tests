@@ -13,7 +13,7 @@ test "a couple is ordered with their own baby" (seed: Int, size: FamilySize) {
   family = family_of(seed, size)
   order = family.possible_orders[0]
   [mother, father, child] = order.faces.map(who => family.people[who]) else panic("not three")
-  expect order.title == "The couple and their baby"
+  expect order.title == "The couple and baby"
   expect father.role == "{mother.name}'s husband" and child.role == "{mother.name}'s baby"
 }
 

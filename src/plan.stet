@@ -15,9 +15,9 @@ pub fn draw(edit frame: Frame, left: Int, top: Int, game: App, group: Arrangemen
       name = if who is some(index) { group.sitters[index].person.name } else { "·" }
       at = left + column * place_width + (place_width - name.char_count()) / 2
       if place != game.cursor {
-        frame.put(at, line, name, name_style(group, who))
+        frame.put(at, line, name, name_style(game, group, who))
       } else if game.leading_from is none {
-        frame.put(at - 1, line, "[{name}]", Style { ..name_style(group, who), reverse: true })
+        frame.put(at - 1, line, "[{name}]", Style { ..name_style(game, group, who), reverse: true })
       } else {
         frame.put(at - 1, line, "«{name}»", Style { color: :yellow, bold: true, reverse: true })
       }
@@ -25,7 +25,15 @@ pub fn draw(edit frame: Frame, left: Int, top: Int, game: App, group: Arrangemen
   }
 }
 
-fn name_style(group: Arrangement, occupant: Size?) -> Style {
+// Hidden people are red, and those whom the selected wish names are underlined.
+fn name_style(game: App, group: Arrangement, occupant: Size?) -> Style {
   who = occupant else return Style { dim: true }
-  if group.shows(who) { Style {} } else { Style { color: :red, italic: true } }
+  is_named = game.selected_wish() is some(wish) and wish.people().has(who)
+  is_hidden = not group.shows(who)
+  Style {
+    color: if is_hidden { :red } else if is_named { :cyan } else { :usual },
+    italic: is_hidden,
+    bold: is_named,
+    underline: is_named,
+  }
 }

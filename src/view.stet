@@ -4,7 +4,9 @@ import extra/tui { Frame, Key, Style }
 import ./app { App }
 import ./plan
 import ./portrait
-import ./studio
+import ./studio { Arrangement }
+import ./wish_list
+import ./words
 
 // The game is laid out on a page of this size, in the middle of the terminal.
 const page_columns = 80
@@ -12,6 +14,8 @@ const page_rows = 24
 
 const studio_left = 6
 const plan_top = portrait.rows
+const wishes_left = page_columns - wish_list.columns
+const status_top = 21
 const help_line = 23
 
 data Direction { arrow: Key, letter: Char, right: i8 = 0, back: i8 = 0 }
@@ -52,6 +56,8 @@ fn handle_keys(edit game: App) {
 
   if pressed(' ') or ui.is_pressed(:enter) { game.pick_or_place() }
   if ui.is_pressed(:escape) { game.cancel() }
+  if ui.is_pressed(:tab) { game.select_next(1) }
+  if ui.is_pressed(:tab, mods: :shift) { game.select_next(-1) }
   if pressed('u') { game.undo() }
   if pressed('q') { ui.quit() }
 }
@@ -64,8 +70,24 @@ fn page(game: App) -> Frame {
   picture = portrait.draw(group, game.sitting.puzzle.width, game.sitting.puzzle.wishes)
   picture.put_on(edit frame, left - portrait.margin, 0)
   plan.draw(edit frame, left, plan_top, game, group)
+  frame.put_frame(wishes_left, 0, wish_list.draw(game, group))
+  draw_status(edit frame, game, group)
   frame.put(0, help_line, key_help(game), Style { dim: true })
   frame
+}
+
+// Explains the selected wish, or else introduces the person at the cursor.
+fn draw_status(edit frame: Frame, game: App, group: Arrangement) {
+  (about, verdict, is_well) = if game.selected_wish() is some(wish) {
+    (words.meaning(wish, group), words.verdict(wish, group), wish.is_granted(group))
+  } else if group.who_is_at(game.cursor) is some(who) {
+    (words.introduction(group, who), words.whether_seen(group, who), group.shows(who))
+  } else {
+    return frame.put(0, status_top, "An empty place on the {game.cursor.row.name}.", Style {})
+  }
+
+  frame.put(0, status_top, about, Style {})
+  frame.put(0, status_top + 1, verdict, if is_well { wish_list.granted } else { wish_list.refused })
 }
 
 fn key_help(game: App) -> Str {
@@ -73,5 +95,5 @@ fn key_help(game: App) -> Str {
     return "Arrows try a place  Space place or swap  Esc go back"
   }
 
-  "Arrows move  Space pick  u undo  q quit"
+  "Arrows move  Space pick  Tab wishes  u undo  q quit"
 }

@@ -72,3 +72,44 @@ test "a screen of any size can be drawn" (columns: u8, rows: u8) {
   player.session.resize((Int(columns), Int(rows)))
   _ = player.press("")
 }
+
+// Returns the screen once everyone has been led to their place in the solution.
+fn Player.solve(edit self) -> Text {
+  for who, sitter in copy @game.sitting.puzzle.solution.sitters {
+    _ = @press("{keys_to(@place_of(who))} {keys_to(sitter.place)} ")
+  }
+
+  @press("")
+}
+
+test "the keys can grant every wish, and the list ticks them off" {
+  var player = Player.new(2, each(1, 3, 6))
+  count = player.game.sitting.puzzle.wishes.size
+  before = player.press("")
+  expect before.count("✓") == player.game.sitting.granted()
+  expect before.count("✓") + before.count("✗") == count
+
+  after = player.solve()
+  expect after.count("✓") == count and after.contains("{count} of {count} wishes granted")
+}
+
+test "Tab explains each wish in turn, and none of the words are cut off" {
+  var player = Player.new(each(0..8), 6)
+  group = copy player.game.sitting.group
+  for wish in copy player.game.sitting.puzzle.wishes {
+    screen = player.press("\t")
+    expect screen.contains(words.summary(wish, group))
+    expect screen.contains(words.meaning(wish, group))
+    if wish is :print(order) { expect screen.contains(words.names(group, order.faces, " ")) }
+  }
+
+  expect player.press("\t").contains(", the grandmother: ")
+}
+
+test "Shift-Tab goes to the last wish, and Esc to none" {
+  var player = Player.new(1, 1)
+  _ = player.press("\x1b[Z")
+  expect player.game.selected == 4
+  _ = player.press(escape)
+  expect player.game.selected is none
+}

@@ -1,0 +1,48 @@
+// The panel beside the portrait, which ticks off the family's wishes.
+import extra/tui { Frame, Style }
+import ./app { App }
+import ./studio { Arrangement }
+import ./wishes
+import ./words
+
+pub const columns = 29
+pub const rows = 21
+
+pub const granted = Style { color: :green }
+pub const refused = Style { color: :red }
+
+pub fn draw(game: App, group: Arrangement) -> Frame {
+  var frame = Frame.new((columns, rows))
+  wanted = game.sitting.puzzle.wishes
+  frame.put(0, 0, "The {game.sitting.puzzle.surname} family", Style { bold: true })
+  frame.put(0, 1, "{wishes.count_granted(wanted, group)} of {wanted.size} wishes granted", Style {})
+
+  // The wishes of the person at the cursor stand out.
+  at_cursor = group.who_is_at(game.cursor)
+  var line = 3
+  for index, wish in wanted {
+    is_granted = wish.is_granted(group)
+    frame.put(
+      0,
+      line,
+      if is_granted { "✓" } else { "✗" },
+      if is_granted { granted } else { refused },
+    )
+
+    is_theirs = at_cursor is some(who) and wish.people().has(who)
+    style = Style {
+      color: if is_theirs { :yellow } else { :usual },
+      bold: is_theirs,
+      reverse: game.selected == index,
+    }
+
+    frame.put(2, line, words.summary(wish, group), style)
+    line += 1
+    if wish is :print(order) {
+      frame.put(2, line, words.names(group, order.faces, " "), Style { dim: true })
+      line += 1
+    }
+  }
+
+  frame
+}
