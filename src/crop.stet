@@ -96,3 +96,33 @@ pub fn flaw(group: Arrangement, faces: [Size]) -> Flaw? {
   // Any rectangle that holds the faces holds the smallest one, so there's no other to try.
   :stranger(try stranger_in(group, faces, around(group, faces)))
 }
+
+// How many levels of shoulders a print takes in below the lowest chin, if it can.
+const shoulder_room = 2
+
+// Returns where to cut: around the faces, and then as much of the headwear and shoulders as will
+// fit without letting another face in.
+pub fn framed(group: Arrangement, faces: [Size]) -> Crop {
+  require faces.size > 0
+  claim if fills_order(group, faces, around(group, faces)) { fills_order(group, faces, result) }
+
+  var crop = around(group, faces)
+  spec counts = fills_order(group, faces, crop)
+  highest = faces.map(who => group.sitters[who].top()).max() else panic("there's a face")
+  while crop.top < highest {
+    invariant if counts { fills_order(group, faces, crop) }
+
+    taller = Crop { ..crop, top: crop.top + 1 }
+    if stranger_in(group, faces, taller) is not none { break }
+    crop = taller
+  }
+
+  for _ in 0..shoulder_room {
+    invariant if counts { fills_order(group, faces, crop) }
+
+    deeper = Crop { ..crop, bottom: crop.bottom - 1 }
+    if stranger_in(group, faces, deeper) is none { crop = deeper }
+  }
+
+  crop
+}

@@ -58,3 +58,10 @@ test "a print counts exactly when a search of every rectangle finds one" (
 
   expect (flaw(group, faces) is none) == can_be_cut(group, faces)
 }
+
+test "a print takes in the headwrap and shoulders, unless another face is there" {
+  alone = arrange([(:floor, 0, :tall, :headwrap)])
+  expect framed(alone, [0]) == Crop { left: 0, right: 1, bottom: 7, top: 13 }
+  crowded = arrange([(:floor, 0, :tall, :headwrap), (:bench, 0, :tall, :bare)])
+  expect framed(crowded, [0]) == Crop { left: 0, right: 1, bottom: 8, top: 13 }
+}

@@ -18,6 +18,8 @@ pub fn Picture.new(columns: Size, rows: Size, paper: Color) -> Picture {
   Picture { columns, lines: List.filled(rows, List.filled(columns, blank)) }
 }
 
+pub fn Picture.rows(self) -> Size { @lines.size }
+
 // Paints a shape over whatever is behind it. A space leaves its cell alone.
 pub fn Picture.paint(edit self, column: Int, row: Int, shape: Str, ink: Color) {
   for offset, glyph in shape.char_list() {
@@ -32,6 +34,29 @@ pub fn Picture.fill(edit self, column: Int, row: Int, pattern: Str, ink: Color, 
   for offset, glyph in pattern.char_list() {
     @lines[row][column + offset] = Cell { glyph, ink, paper }
   }
+}
+
+// The columns `left..right` and the rows `top..bottom`.
+pub data Area { left: Int, right: Int, top: Int, bottom: Int }
+
+pub fn Picture.cut(self, area: Area) -> Picture {
+  Picture {
+    columns: Size(area.right - area.left),
+    lines: @lines[area.top..area.bottom].map(line => copy line[area.left..area.right]),
+  }
+}
+
+pub fn Picture.darken_outside(edit self, area: Area) {
+  for row, edit line in @lines {
+    for column, edit cell in line {
+      if area.top <= row < area.bottom and area.left <= column < area.right { continue }
+      cell = Cell { ..cell, ink: darker(cell.ink), paper: darker(cell.paper) }
+    }
+  }
+}
+
+fn darker(shade: Color) -> Color {
+  Color { red: shade.red / 2, green: shade.green / 2, blue: shade.blue / 2 }
 }
 
 pub fn Picture.put_on(self, edit frame: Frame, left: Int, top: Int) {

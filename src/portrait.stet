@@ -1,7 +1,8 @@
 // Draws the studio as the camera sees it, from the backdrop forward.
+import ./crop { Crop }
 import ./figure
-import ./picture { Picture, color }
-import ./studio { Arrangement, Row, Width }
+import ./picture { Area, Picture, color }
+import ./studio { Arrangement, Row, Sitter, Width }
 import ./wishes { Wish }
 
 // How many cells across each place takes up.
@@ -21,6 +22,7 @@ const step_face = color(0x484C54)
 const wood = color(0x6C4020)
 const straw = color(0xB89858)
 const weave = color(0x884828)
+const grease_pencil = color(0xFFFFFF)
 
 fn row_of(level: Int) -> Int { levels - 1 - level }
 
@@ -40,6 +42,38 @@ pub fn draw(group: Arrangement, width: Width, wanted: [Wish]) -> Picture {
   }
 
   canvas
+}
+
+pub fn area_of(cut: Crop) -> Area {
+  Area {
+    left: left_of(cut.left),
+    right: left_of(cut.right),
+    top: row_of(cut.top - 1),
+    bottom: row_of(cut.bottom - 1),
+  }
+}
+
+// Marks are made only in the outer cells of a place, where they can't cover a face.
+pub fn mark_crop(edit canvas: Picture, cut: Crop) {
+  area = area_of(cut)
+  canvas.darken_outside(area)
+  for row in area.top..area.bottom {
+    (left, right) = if row == area.top {
+      ("┏", "┓")
+    } else if row == area.bottom - 1 {
+      ("┗", "┛")
+    } else {
+      ("┃", "┃")
+    }
+
+    canvas.paint(area.left, row, left, grease_pencil)
+    canvas.paint(area.right - 1, row, right, grease_pencil)
+  }
+}
+
+// Points at where this person's face is, even if it's hidden.
+pub fn mark_face(edit canvas: Picture, sitter: Sitter) {
+  canvas.paint(left_of(sitter.place.column), row_of(sitter.chin()), "►     ◄", grease_pencil)
 }
 
 // A striped cloth over a checkered floor. Both are blank where the terminal has no colors.

@@ -53,3 +53,37 @@ test "people smile only once their wishes are granted" {
   expect count_faces(draw(group, 3, [:beside(0, 1)])) == 3
   expect count_faces(draw(group, 3, [:beside(0, 1), :beside(0, 2)])) == 1
 }
+
+test "a print that counts shows just the faces that were ordered" (
+  first: Entry,
+  others: List<Entry>,
+  picks: [u8; 2],
+) {
+  group = arrange([first] + others)
+  faces = Set.of(picks.map(pick => Size(pick % group.sitters.size))).keys()
+  whole = draw(group, 6, [])
+  print = whole.cut(area_of(crop.framed(group, faces)))
+  if crop.flaw(group, faces) is none { expect count_faces(print) == faces.size }
+}
+
+test "so does each print of a family's own arrangement" {
+  made = puzzle.generate(each(0..10), 6)
+  for wish in made.wishes {
+    :print(order) = wish else continue
+
+    // Only the people who were ordered frown, so a smile would be a stranger's.
+    whole = draw(made.solution, 6, [:in_row(order.faces, :mat), :in_row(order.faces, :step)])
+    print = whole.cut(area_of(crop.framed(made.solution, order.faces)))
+    expect text_of(print).count("•-•") == order.faces.size and count_faces(print) == 0
+  }
+}
+
+test "marks cover no face" (first: Entry, others: List<Entry>) {
+  group = arrange([first] + others)
+  var canvas = draw(group, 6, [])
+  before = count_faces(canvas)
+  mark_crop(edit canvas, crop.framed(group, [0]))
+  for sitter in group.sitters { mark_face(edit canvas, sitter) }
+
+  expect count_faces(canvas) == before
+}

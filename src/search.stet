@@ -24,6 +24,8 @@ pub fn all_places(width: Width) -> List<Place> {
 pub fn scatter(edit rng: Rng, people: [Person], width: Width) -> Arrangement {
   var places = all_places(width), group = Arrangement.new()
   rng.shuffle(edit places)
+
+  // allow(slow-guard): checking that the place is free looks at 17 people at most.
   for who, person in people { group.add(person, places[who]) }
 
   group

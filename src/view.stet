@@ -2,6 +2,8 @@
 import extra/term_ui as ui
 import extra/tui { Frame, Key, Style }
 import ./app { App }
+import ./crop
+import ./picture { Picture }
 import ./plan
 import ./portrait
 import ./studio { Arrangement }
@@ -67,13 +69,25 @@ fn page(game: App) -> Frame {
   group = game.preview()
   unused = studio.max_width - game.sitting.puzzle.width
   left = studio_left + unused * portrait.place_width / 2
-  picture = portrait.draw(group, game.sitting.puzzle.width, game.sitting.puzzle.wishes)
-  picture.put_on(edit frame, left - portrait.margin, 0)
+  marked_portrait(game, group).put_on(edit frame, left - portrait.margin, 0)
   plan.draw(edit frame, left, plan_top, game, group)
   frame.put_frame(wishes_left, 0, wish_list.draw(game, group))
   draw_status(edit frame, game, group)
   frame.put(0, help_line, key_help(game), Style { dim: true })
   frame
+}
+
+fn marked_portrait(game: App, group: Arrangement) -> Picture {
+  var canvas = portrait.draw(group, game.sitting.puzzle.width, game.sitting.puzzle.wishes)
+  if game.selected_wish() is some(:print(order)) {
+    portrait.mark_crop(edit canvas, crop.framed(group, order.faces))
+  }
+
+  if group.who_is_at(game.cursor) is some(who) {
+    portrait.mark_face(edit canvas, group.sitters[who])
+  }
+
+  canvas
 }
 
 // Explains the selected wish, or else introduces the person at the cursor.

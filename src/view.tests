@@ -113,3 +113,9 @@ test "Shift-Tab goes to the last wish, and Esc to none" {
   _ = player.press(escape)
   expect player.game.selected is none
 }
+
+test "selecting a print marks its crop on the portrait" {
+  var player = Player.new(1, 1)
+  expect not player.press("\t").contains("┗")
+  expect player.press("\t").contains("┗")
+}
