@@ -6,6 +6,9 @@ import ./sitting { Sitting }
 import ./studio { Arrangement, Column, Place, Row }
 import ./wishes { Wish }
 
+// `prints` holds which sheet of them is showing.
+pub type Screen = studio | prints(Size)
+
 pub type App {
   pub readonly seed: Int,
   pub readonly number: Number,
@@ -15,6 +18,7 @@ pub type App {
   pub readonly leading_from: Place? = none,
   // The position of the wish that's being looked at.
   pub readonly selected: Size? = none,
+  pub screen: Screen = :studio,
 }
 
 pub fn App.new(seed: Int, number: Number) -> App {

@@ -8,6 +8,8 @@ pub fn color(code: u32) -> Color {
   Color { red: u8.wrap(code >> 16), green: u8.wrap(code >> 8), blue: u8.wrap(code) }
 }
 
+pub fn Color.on_terminal(self) -> tui.Color { :rgb(@red, @green, @blue) }
+
 data Cell { glyph: Char, ink: Color, paper: Color }
 
 // Row 0 is at the top.
@@ -62,10 +64,8 @@ fn darker(shade: Color) -> Color {
 pub fn Picture.put_on(self, edit frame: Frame, left: Int, top: Int) {
   for row, line in @lines {
     for column, cell in line {
-      style = Style { color: on_terminal(cell.ink), background: on_terminal(cell.paper) }
+      style = Style { color: cell.ink.on_terminal(), background: cell.paper.on_terminal() }
       frame.put(left + column, top + row, "{cell.glyph}", style)
     }
   }
 }
-
-fn on_terminal(shade: Color) -> tui.Color { :rgb(shade.red, shade.green, shade.blue) }

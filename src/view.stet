@@ -6,6 +6,7 @@ import ./crop
 import ./picture { Picture }
 import ./plan
 import ./portrait
+import ./prints
 import ./studio { Arrangement }
 import ./wish_list
 import ./words
@@ -40,16 +41,26 @@ pub fn show(edit game: App) {
     }
 
     ui.canvas((edit frame) => {
-      frame.put_frame((columns - page_columns) / 2, (rows - page_rows) / 2, page(game))
+      page = match game.screen {
+        :studio => studio_page(game)
+        :prints(sheet) => prints_page(game, sheet)
+      }
+
+      frame.put_frame((columns - page_columns) / 2, (rows - page_rows) / 2, page)
     })
 
-    handle_keys(edit game)
+    match game.screen {
+      :studio => handle_studio_keys(edit game)
+      :prints(sheet) => handle_prints_keys(edit game, sheet)
+    }
+
+    if pressed('q') { ui.quit() }
   })
 }
 
 fn pressed(letter: Char) -> Bool { ui.is_pressed(:char(letter)) }
 
-fn handle_keys(edit game: App) {
+fn handle_studio_keys(edit game: App) {
   for direction in directions {
     if ui.is_pressed(direction.arrow) or pressed(direction.letter) {
       game.move_cursor(direction.right, direction.back)
@@ -61,10 +72,33 @@ fn handle_keys(edit game: App) {
   if ui.is_pressed(:tab) { game.select_next(1) }
   if ui.is_pressed(:tab, mods: :shift) { game.select_next(-1) }
   if pressed('u') { game.undo() }
-  if pressed('q') { ui.quit() }
+  if pressed('p') { game.screen = :prints(0) }
 }
 
-fn page(game: App) -> Frame {
+fn handle_prints_keys(edit game: App, sheet: Size) {
+  if ui.is_pressed(:escape) { game.screen = :studio }
+  if pressed('p') or pressed(' ') or ui.is_pressed(:enter) {
+    game.screen = if sheet + 1 < print_sheets(game).size { :prints(sheet + 1) } else { :studio }
+  }
+}
+
+fn print_sheets(game: App) -> List<Frame> {
+  group = game.preview()
+  prints.sheets(photograph(game, group), group, game.sitting.puzzle.wishes)
+}
+
+fn prints_page(game: App, sheet: Size) -> Frame {
+  var frame = Frame.new((page_columns, page_rows))
+  sheets = print_sheets(game)
+  title = "Prints for the {game.sitting.puzzle.surname} family, sheet {sheet + 1} of {sheets.size}"
+  frame.put(0, 0, title, Style { bold: true })
+  frame.put_frame(0, 2, sheets[sheet])
+  help = if sheet + 1 < sheets.size { "p next sheet  Esc back" } else { "p or Esc back" }
+  frame.put(0, help_line, help, Style { dim: true })
+  frame
+}
+
+fn studio_page(game: App) -> Frame {
   var frame = Frame.new((page_columns, page_rows))
   group = game.preview()
   unused = studio.max_width - game.sitting.puzzle.width
@@ -77,8 +111,12 @@ fn page(game: App) -> Frame {
   frame
 }
 
+fn photograph(game: App, group: Arrangement) -> Picture {
+  portrait.draw(group, game.sitting.puzzle.width, game.sitting.puzzle.wishes)
+}
+
 fn marked_portrait(game: App, group: Arrangement) -> Picture {
-  var canvas = portrait.draw(group, game.sitting.puzzle.width, game.sitting.puzzle.wishes)
+  var canvas = photograph(game, group)
   if game.selected_wish() is some(:print(order)) {
     portrait.mark_crop(edit canvas, crop.framed(group, order.faces))
   }
@@ -109,5 +147,5 @@ fn key_help(game: App) -> Str {
     return "Arrows try a place  Space place or swap  Esc go back"
   }
 
-  "Arrows move  Space pick  Tab wishes  u undo  q quit"
+  "Arrows move  Space pick  Tab wishes  p prints  u undo  q quit"
 }

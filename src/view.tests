@@ -119,3 +119,15 @@ test "selecting a print marks its crop on the portrait" {
   expect not player.press("\t").contains("┗")
   expect player.press("\t").contains("┗")
 }
+
+test "p leafs through every print, and then goes back to the studio" {
+  var player = Player.new(each(0..4), 6)
+  studio_screen = player.press("")
+  var seen = ""
+  for _ in print_sheets(player.game) { seen.add(player.press("p")) }
+
+  expect player.press("p") == studio_screen
+  for wish in player.game.sitting.puzzle.wishes {
+    if wish is :print(order) { expect seen.contains(order.title) }
+  }
+}

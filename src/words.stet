@@ -4,7 +4,7 @@ import ./people { Height }
 import ./studio { Arrangement }
 import ./wishes { Wish }
 
-fn name(group: Arrangement, who: Size) -> Text { group.sitters[who].person.name }
+pub fn name(group: Arrangement, who: Size) -> Text { group.sitters[who].person.name }
 
 pub fn names(group: Arrangement, people: [Size], separator: Str) -> Text {
   people.map(who => name(group, who)).join(separator)

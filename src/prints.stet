@@ -1,0 +1,64 @@
+// The small prints, cut out and laid side by side.
+import extra/tui { Frame, Style }
+import ./crop
+import ./picture { Picture, color }
+import ./portrait
+import ./studio { Arrangement }
+import ./wish_list
+import ./wishes { Order, Wish }
+import ./words
+
+// The size of a sheet, which is enough for a print of the whole portrait.
+const columns = 80
+const rows = 21
+
+const gap = 2
+const caption_rows = 2
+const border = color(0xF4EFE2)
+
+// Returns as many sheets as it takes to show a print of each order.
+pub fn sheets(whole: Picture, group: Arrangement, wanted: [Wish]) -> List<Frame> {
+  var finished = List<Frame>(), sheet = Frame.new((columns, rows))
+  var left: Size = 0, top: Size = 0, bottom: Size = 0
+  for wish in wanted {
+    :print(order) = wish else continue
+    card = card_for(whole, group, order)
+    if left + card.columns > columns { (left, top) = (0, bottom) }
+    if top + card.rows > rows {
+      finished.push(replace(edit sheet, Frame.new((columns, rows))))
+      (left, top, bottom) = (0, 0, 0)
+    }
+
+    sheet.put_frame(left, top, card)
+    left += card.columns + gap
+    bottom = max(bottom, top + card.rows)
+  }
+
+  finished.push(sheet)
+  finished
+}
+
+// A print in a white border, under its title and whether it counts.
+fn card_for(whole: Picture, group: Arrangement, order: Order) -> Frame {
+  print = whole.cut(portrait.area_of(crop.framed(group, order.faces)))
+  (note, style) = match crop.flaw(group, order.faces) {
+    none => ("✓ counts", wish_list.granted)
+    some(:hidden(who)) => ("✗ {words.name(group, who)} is hidden", wish_list.refused)
+    some(:stranger(who)) => ("✗ {words.name(group, who)} is in it", wish_list.refused)
+  }
+
+  width = max(print.columns + 2, max(order.title.char_count(), note.char_count()))
+  var card = Frame.new((width, caption_rows + print.rows() + 2))
+  card.put(0, 0, order.title, Style { bold: true })
+  card.put(0, 1, note, style)
+
+  white = Style { color: border.on_terminal() }
+  card.put(0, caption_rows, "▄".repeat(print.columns + 2), white)
+  for row in caption_rows + 1..card.rows - 1 {
+    card.put(0, row, "█".repeat(print.columns + 2), white)
+  }
+
+  card.put(0, card.rows - 1, "▀".repeat(print.columns + 2), white)
+  print.put_on(edit card, 1, caption_rows + 1)
+  card
+}
