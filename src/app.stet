@@ -9,6 +9,9 @@ import ./wishes { Wish }
 // `prints` holds which sheet of them is showing.
 pub type Screen = studio | prints(Size)
 
+// Something that can't be taken back, which the player is being asked about.
+pub type Question = shoot | quit
+
 pub type App {
   pub readonly seed: Int,
   pub readonly number: Number,
@@ -19,7 +22,24 @@ pub type App {
   // The position of the wish that's being looked at.
   pub readonly selected: Size? = none,
   pub screen: Screen = :studio,
+  pub question: Question? = none,
+  // Whether the family's own arrangement is shown in place of the photograph.
+  pub readonly shows_answer: Bool = false,
+  // How many portraits have been taken, and how many of them granted every wish.
+  pub readonly shots: Int = 0,
+  pub readonly perfect_shots: Int = 0,
 }
+  // No move is tried out on a photograph, and the answer is a secret until there is one.
+  claim if @sitting.is_shot { @leading_from is none } else { not @shows_answer }
+
+  // After the shot, nothing changes the picture or the score until the next family comes in.
+  claim every method {
+    if old @sitting.is_shot {
+      @shots == old @shots
+        and @perfect_shots == old @perfect_shots
+        and (@number == old @number + 1 or identical(@sitting, old @sitting))
+    }
+  }
 
 pub fn App.new(seed: Int, number: Number) -> App {
   visit = Sitting.new(puzzle.generate(seed, number))
@@ -28,6 +48,7 @@ pub fn App.new(seed: Int, number: Number) -> App {
 
 // Returns what to show, which includes the move that the player is trying out.
 pub fn App.preview(self) -> Arrangement {
+  if @shows_answer { return @sitting.puzzle.solution }
   var group = copy @sitting.group
   if @leading_from is some(from) { group.swap(from, @cursor) }
   group
@@ -44,7 +65,7 @@ pub fn App.move_cursor(edit self, right: i8, back: i8) {
 pub fn App.pick_or_place(edit self) {
   if @leading_from.take() is some(from) {
     @sitting.swap(from, @cursor)
-  } else if @sitting.group.who_is_at(@cursor) is not none {
+  } else if not @sitting.is_shot and @sitting.group.who_is_at(@cursor) is not none {
     @leading_from = @cursor
   }
 }
@@ -68,3 +89,30 @@ pub fn App.select_next(edit self, step: i8) {
 }
 
 pub fn App.selected_wish(self) -> Wish? { @sitting.puzzle.wishes[try @selected] }
+
+// The camera takes what's on the screen, so whoever is being led stays where they are. A portrait
+// that would disappoint the family is asked about first.
+pub fn App.reach_for_shutter(edit self) {
+  if @sitting.is_shot { return }
+  if @leading_from is not none { @pick_or_place() }
+  if @sitting.is_perfect() { @shoot() } else { @question = :shoot }
+}
+
+pub fn App.shoot(edit self) {
+  if @sitting.is_shot { return }
+  (@leading_from, @selected) = (none, none)
+  @sitting.shoot()
+  @shots += 1
+  if @sitting.is_perfect() { @perfect_shots += 1 }
+}
+
+pub fn App.toggle_answer(edit self) {
+  if @sitting.is_shot { @shows_answer = not @shows_answer }
+}
+
+pub fn App.call_next_family(edit self) {
+  if not @sitting.is_shot { return }
+  self = App { ..App.new(@seed, @number + 1), shots: @shots, perfect_shots: @perfect_shots }
+}
+
+pub fn App.has_work_to_lose(self) -> Bool { not @sitting.is_shot and not @sitting.moves.is_empty() }

@@ -7,13 +7,14 @@ import screen_io { ScreenIo }
 import terminal
 import extra/term_ui as ui
 import ./app { App }
-import ./puzzle
 import ./view
+
+type FamilyNumber = u32 where it >= 1, "has to be 1 or more"
 
 // Arrange each family so that every face shows and every print can be cut out.
 data Options {
-  seed: Int?,                 // meet the same families again
-  family: puzzle.Number = 1,  // start at this family; they grow until the sixth
+  seed: Int?,                // meet the same families again
+  family: FamilyNumber = 1,  // start at this family; they grow until the sixth
 }
 
 Options is cli.Cli {}

@@ -61,6 +61,21 @@ fn darker(shade: Color) -> Color {
   Color { red: shade.red / 2, green: shade.green / 2, blue: shade.blue / 2 }
 }
 
+// Turns it into a warm black-and-white photograph.
+pub fn Picture.develop(edit self) {
+  for edit line in @lines {
+    for edit cell in line {
+      cell = Cell { ..cell, ink: sepia(cell.ink), paper: sepia(cell.paper) }
+    }
+  }
+}
+
+// It's exposed for the faces: red counts most, and the brightest cloth burns out to white.
+fn sepia(shade: Color) -> Color {
+  light = min((8 * Int(shade.red) + 4 * Int(shade.green) + shade.blue) / 10, 255)
+  Color { red: u8(light), green: u8(light * 93 / 100), blue: u8(light * 80 / 100) }
+}
+
 pub fn Picture.put_on(self, edit frame: Frame, left: Int, top: Int) {
   for row, line in @lines {
     for column, cell in line {

@@ -45,4 +45,6 @@ pub fn Sitting.shoot(edit self) {
 
 pub fn Sitting.granted(self) -> Size { wishes.count_granted(@puzzle.wishes, @group) }
 
-pub fn Sitting.is_perfect(self) -> Bool { @granted() == @puzzle.wishes.size }
+pub fn Sitting.ungranted(self) -> Int { @puzzle.wishes.size - @granted() }
+
+pub fn Sitting.is_perfect(self) -> Bool { @ungranted() == 0 }

@@ -1,7 +1,7 @@
 // What the screen shows, and what each key does.
 import extra/term_ui as ui
 import extra/tui { Frame, Key, Style }
-import ./app { App }
+import ./app { App, Question }
 import ./crop
 import ./picture { Picture }
 import ./plan
@@ -49,13 +49,35 @@ pub fn show(edit game: App) {
       frame.put_frame((columns - page_columns) / 2, (rows - page_rows) / 2, page)
     })
 
-    match game.screen {
-      :studio => handle_studio_keys(edit game)
-      :prints(sheet) => handle_prints_keys(edit game, sheet)
-    }
-
-    if pressed('q') { ui.quit() }
+    handle_keys(edit game)
   })
+}
+
+fn handle_keys(edit game: App) {
+  if game.question is some(question) { return handle_answer(edit game, question) }
+  match game.screen {
+    :studio => handle_studio_keys(edit game)
+    :prints(sheet) => handle_prints_keys(edit game, sheet)
+  }
+
+  if pressed('q') {
+    if game.has_work_to_lose() {
+      (game.screen, game.question) = (:studio, :quit)
+    } else {
+      ui.quit()
+    }
+  }
+}
+
+fn handle_answer(edit game: App, question: Question) {
+  if pressed('n') or ui.is_pressed(:escape) { game.question = none }
+  if pressed('y') {
+    game.question = none
+    match question {
+      :shoot => game.shoot()
+      :quit => ui.quit()
+    }
+  }
 }
 
 fn pressed(letter: Char) -> Bool { ui.is_pressed(:char(letter)) }
@@ -73,6 +95,9 @@ fn handle_studio_keys(edit game: App) {
   if ui.is_pressed(:tab, mods: :shift) { game.select_next(-1) }
   if pressed('u') { game.undo() }
   if pressed('p') { game.screen = :prints(0) }
+  if pressed('s') { game.reach_for_shutter() }
+  if pressed('a') { game.toggle_answer() }
+  if pressed('n') { game.call_next_family() }
 }
 
 fn handle_prints_keys(edit game: App, sheet: Size) {
@@ -90,7 +115,8 @@ fn print_sheets(game: App) -> List<Frame> {
 fn prints_page(game: App, sheet: Size) -> Frame {
   var frame = Frame.new((page_columns, page_rows))
   sheets = print_sheets(game)
-  title = "Prints for the {game.sitting.puzzle.surname} family, sheet {sheet + 1} of {sheets.size}"
+  kind = if game.shows_answer { "The prints they had pictured" } else { "Prints" }
+  title = "{kind}: the {game.sitting.puzzle.surname} family, sheet {sheet + 1} of {sheets.size}"
   frame.put(0, 0, title, Style { bold: true })
   frame.put_frame(0, 2, sheets[sheet])
   help = if sheet + 1 < sheets.size { "p next sheet  Esc back" } else { "p or Esc back" }
@@ -106,13 +132,20 @@ fn studio_page(game: App) -> Frame {
   marked_portrait(game, group).put_on(edit frame, left - portrait.margin, 0)
   plan.draw(edit frame, left, plan_top, game, group)
   frame.put_frame(wishes_left, 0, wish_list.draw(game, group))
-  draw_status(edit frame, game, group)
+  if game.question is some(question) {
+    draw_question(edit frame, game, question)
+  } else {
+    draw_status(edit frame, game, group)
+  }
+
   frame.put(0, help_line, key_help(game), Style { dim: true })
   frame
 }
 
 fn photograph(game: App, group: Arrangement) -> Picture {
-  portrait.draw(group, game.sitting.puzzle.width, game.sitting.puzzle.wishes)
+  var canvas = portrait.draw(group, game.sitting.puzzle.width, game.sitting.puzzle.wishes)
+  if game.sitting.is_shot and not game.shows_answer { canvas.develop() }
+  canvas
 }
 
 fn marked_portrait(game: App, group: Arrangement) -> Picture {
@@ -121,17 +154,37 @@ fn marked_portrait(game: App, group: Arrangement) -> Picture {
     portrait.mark_crop(edit canvas, crop.framed(group, order.faces))
   }
 
-  if group.who_is_at(game.cursor) is some(who) {
+  if not game.sitting.is_shot and group.who_is_at(game.cursor) is some(who) {
     portrait.mark_face(edit canvas, group.sitters[who])
   }
 
   canvas
 }
 
-// Explains the selected wish, or else introduces the person at the cursor.
+// It goes below the portrait, which the player needs to see in order to answer.
+fn draw_question(edit frame: Frame, game: App, question: Question) {
+  missing = game.sitting.ungranted().with_noun("wish", "wishes")
+  (warning, prompt) = match question {
+    :shoot =>
+      ("There's film for one shot, and it would leave {missing} ungranted.", "Take the picture?")
+    :quit => ("This portrait hasn't been taken, and your moves won't be kept.", "Close the studio?")
+  }
+
+  frame.put(0, status_top, warning, Style { color: :yellow })
+  frame.put(0, status_top + 1, " {prompt} ", Style { color: :yellow, bold: true, reverse: true })
+}
+
+// Explains the selected wish, or else how the shot came out, or who is at the cursor.
 fn draw_status(edit frame: Frame, game: App, group: Arrangement) {
   (about, verdict, is_well) = if game.selected_wish() is some(wish) {
     (words.meaning(wish, group), words.verdict(wish, group), wish.is_granted(group))
+  } else if game.shows_answer {
+    ("This is how the family had pictured it.", "Other arrangements may work too.", true)
+  } else if game.sitting.is_shot {
+    tally = "Perfect portraits so far: {game.perfect_shots} of {game.shots}."
+    (reaction(game), tally, game.sitting.is_perfect())
+  } else if game.sitting.is_perfect() and game.leading_from is none {
+    ("Every wish is granted. Nobody move!", "Press s to take the picture.", true)
   } else if group.who_is_at(game.cursor) is some(who) {
     (words.introduction(group, who), words.whether_seen(group, who), group.shows(who))
   } else {
@@ -142,10 +195,28 @@ fn draw_status(edit frame: Frame, game: App, group: Arrangement) {
   frame.put(0, status_top + 1, verdict, if is_well { wish_list.granted } else { wish_list.refused })
 }
 
+fn reaction(game: App) -> Text {
+  family = "The {game.sitting.puzzle.surname} family"
+  match game.sitting.ungranted() {
+    0 => "Click! \"I ni ce!\" {family} thanks you, and will hang it by the door."
+    1 | 2 => "Click! {family} is polite about it, but they had hoped for more."
+    else => "Click! {family} will try the studio across the river next year."
+  }
+}
+
 fn key_help(game: App) -> Str {
+  if game.question is not none { return "y yes  n no" }
   if game.leading_from is not none {
     return "Arrows try a place  Space place or swap  Esc go back"
   }
 
-  "Arrows move  Space pick  Tab wishes  p prints  u undo  q quit"
+  if game.shows_answer {
+    return "n next family  p prints  a your photograph  Tab wishes  q quit"
+  }
+
+  if game.sitting.is_shot {
+    return "n next family  p prints  a answer  Tab wishes  q quit"
+  }
+
+  "Arrows move  Space pick  Tab wishes  p prints  u undo  s shoot  q quit"
 }

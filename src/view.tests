@@ -131,3 +131,65 @@ test "p leafs through every print, and then goes back to the studio" {
     if wish is :print(order) { expect seen.contains(order.title) }
   }
 }
+
+test "a perfect portrait is taken at once, and counted when the next family comes" {
+  var player = Player.new(3, 1)
+  expect player.solve().contains("Press s")
+  expect player.press("s").contains("Perfect portraits so far: 1 of 1.")
+  expect player.press("n").contains("Family 2, seed 3")
+  expect player.game.sitting == App.new(3, 2).sitting
+  expect player.press("sy").contains("Perfect portraits so far: 1 of 2.")
+}
+
+test "a flawed portrait is asked about, and no keeps the film" {
+  var player = Player.new(3, 1)
+  before = player.press("")
+  expect player.press("s").contains("Take the picture?")
+  expect player.press("l kj" + each("n", escape)) == before
+}
+
+test "the camera takes what's on the screen, even in the middle of a move" {
+  var player = Player.new(3, 2)
+  _ = player.press(" {keys_to(player.place_of(1))}")
+  seen = player.game.preview()
+  _ = player.press("sy")
+  expect player.game.sitting.is_shot and player.game.sitting.group == seen
+}
+
+test "the answer and the next family both wait for the shot" {
+  var player = Player.new(3, 2)
+  before = player.press("")
+  expect player.press("an") == before
+  photo = player.press("sy")
+  expect player.press("a").contains("7 of 7 wishes granted")
+  expect player.press("a") == photo and player.game.perfect_shots == 0
+}
+
+test "q asks first if moves would be lost" {
+  var player = Player.new(3, 2)
+  expect player.press(" {keys_to(player.place_of(1))} q").contains("Close the studio?")
+  _ = player.press("n")
+  expect not player.session.has_quit()
+  _ = player.press("qy")
+  expect player.session.has_quit()
+}
+
+test "whatever is pressed, nobody is lost and a photograph stays as it is" (choices: List<u8>) {
+  var player = Player.new(4, 1)
+  _ = player.press("")
+  for choice in choices.first_items(100) {
+    before = copy player.game
+    events = player.session.active_events()
+    player.session.send_event(events[choice % events.size])
+    _ = player.press("")
+
+    game = player.game
+    sitters = game.preview().sitters
+    expect sitters.map(it => it.person) == game.sitting.puzzle.arrival.sitters.map(it => it.person)
+    expect Set.of(sitters.map(it => it.place)).size == sitters.size
+    expect sitters.all(it => it.place.column < game.sitting.puzzle.width)
+    if before.sitting.is_shot and before.number == game.number {
+      expect game.sitting == before.sitting
+    }
+  }
+}

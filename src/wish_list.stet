@@ -44,5 +44,6 @@ pub fn draw(game: App, group: Arrangement) -> Frame {
     }
   }
 
+  frame.put(0, rows - 1, "Family {game.number}, seed {game.seed}", Style { dim: true })
   frame
 }
