@@ -1,6 +1,7 @@
 // A Session runs the view with no terminal.
 import ./puzzle { Number }
 import ./studio { Place }
+import ./words
 
 const escape = "\x1b"
 
@@ -124,7 +125,7 @@ test "p leafs through every print, and then goes back to the studio" {
   var player = Player.new(each(0..4), 6)
   studio_screen = player.press("")
   var seen = ""
-  for _ in print_sheets(player.game) { seen.add(player.press("p")) }
+  for _ in page.print_sheets(player.game) { seen.add(player.press("p")) }
 
   expect player.press("p") == studio_screen
   for wish in player.game.sitting.puzzle.wishes {

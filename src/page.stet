@@ -1,0 +1,142 @@
+// What the screen shows.
+import extra/tui { Frame, Style }
+import ./app { App, Question }
+import ./crop
+import ./picture { Picture }
+import ./plan
+import ./portrait
+import ./prints
+import ./studio { Arrangement }
+import ./wish_list
+import ./words
+
+// The game is laid out on a page of this size, in the middle of the terminal.
+pub const columns = 80
+pub const rows = 24
+
+const studio_left = 6
+const plan_top = portrait.rows
+const wishes_left = columns - wish_list.columns
+const status_top = 21
+const help_line = 23
+
+pub fn draw(game: App) -> Frame {
+  match game.screen {
+    :studio => studio_page(game)
+    :prints(sheet) => prints_page(game, sheet)
+  }
+}
+
+pub fn print_sheets(game: App) -> List<Frame> {
+  group = game.preview()
+  prints.sheets(photograph(game, group), group, game.sitting.puzzle.wishes)
+}
+
+fn prints_page(game: App, sheet: Size) -> Frame {
+  var frame = Frame.new((columns, rows))
+  sheets = print_sheets(game)
+  kind = if game.shows_answer { "The prints they had pictured" } else { "Prints" }
+  title = "{kind}: the {game.sitting.puzzle.surname} family, sheet {sheet + 1} of {sheets.size}"
+  frame.put(0, 0, title, Style { bold: true })
+  frame.put_frame(0, 2, sheets[sheet])
+  help = if sheet + 1 < sheets.size { "p next sheet  Esc back" } else { "p or Esc back" }
+  frame.put(0, help_line, help, Style { dim: true })
+  frame
+}
+
+fn studio_page(game: App) -> Frame {
+  var frame = Frame.new((columns, rows))
+  group = game.preview()
+  unused = studio.max_width - game.sitting.puzzle.width
+  left = studio_left + unused * portrait.place_width / 2
+  marked_portrait(game, group).put_on(edit frame, left - portrait.margin, 0)
+  plan.draw(edit frame, left, plan_top, game, group)
+  frame.put_frame(wishes_left, 0, wish_list.draw(game, group))
+  if game.question is some(question) {
+    draw_question(edit frame, game, question)
+  } else {
+    draw_status(edit frame, game, group)
+  }
+
+  frame.put(0, help_line, key_help(game), Style { dim: true })
+  frame
+}
+
+fn photograph(game: App, group: Arrangement) -> Picture {
+  var canvas = portrait.draw(group, game.sitting.puzzle.width, game.sitting.puzzle.wishes)
+  if game.sitting.is_shot and not game.shows_answer { canvas.develop() }
+  canvas
+}
+
+fn marked_portrait(game: App, group: Arrangement) -> Picture {
+  var canvas = photograph(game, group)
+  if game.selected_wish() is some(:print(order)) {
+    portrait.mark_crop(edit canvas, crop.framed(group, order.faces))
+  }
+
+  if not game.sitting.is_shot and group.who_is_at(game.cursor) is some(who) {
+    portrait.mark_face(edit canvas, group.sitters[who])
+  }
+
+  canvas
+}
+
+// It goes below the portrait, which the player needs to see in order to answer.
+fn draw_question(edit frame: Frame, game: App, question: Question) {
+  missing = game.sitting.ungranted().with_noun("wish", "wishes")
+  (warning, prompt) = match question {
+    :shoot =>
+      ("There's film for one shot, and it would leave {missing} ungranted.", "Take the picture?")
+    :quit => ("This portrait hasn't been taken, and your moves won't be kept.", "Close the studio?")
+  }
+
+  frame.put(0, status_top, warning, Style { color: :yellow })
+  frame.put(0, status_top + 1, " {prompt} ", Style { color: :yellow, bold: true, reverse: true })
+}
+
+// Explains the selected wish, or else how the shot came out, or who is at the cursor.
+fn draw_status(edit frame: Frame, game: App, group: Arrangement) {
+  (about, verdict, is_well) = if game.selected_wish() is some(wish) {
+    (words.meaning(wish, group), words.verdict(wish, group), wish.is_granted(group))
+  } else if game.shows_answer {
+    ("This is how the family had pictured it.", "Other arrangements may work too.", true)
+  } else if game.sitting.is_shot {
+    tally = "Perfect portraits so far: {game.perfect_shots} of {game.shots}."
+    (reaction(game), tally, game.sitting.is_perfect())
+  } else if game.sitting.is_perfect() and game.leading_from is none {
+    ("Every wish is granted. Nobody move!", "Press s to take the picture.", true)
+  } else if group.who_is_at(game.cursor) is some(who) {
+    (words.introduction(group, who), words.whether_seen(group, who), group.shows(who))
+  } else {
+    return frame.put(0, status_top, "An empty place on the {game.cursor.row.name}.", Style {})
+  }
+
+  frame.put(0, status_top, about, Style {})
+  frame.put(0, status_top + 1, verdict, if is_well { wish_list.granted } else { wish_list.refused })
+}
+
+fn reaction(game: App) -> Text {
+  family = "The {game.sitting.puzzle.surname} family"
+  match game.sitting.ungranted() {
+    0 => "Click! \"I ni ce!\" {family} thanks you, and will hang it by the door."
+    1 | 2 => "Click! {family} is polite about it, but they had hoped for more."
+    else => "Click! {family} will try the studio across the river next year."
+  }
+}
+
+fn key_help(game: App) -> Str {
+  if game.question is not none { return "y yes  n no" }
+  if game.leading_from is not none {
+    return "Arrows try a place  Space place or swap  Esc go back"
+  }
+
+  if game.shows_answer {
+    return "n next family  p prints  a your photograph  Tab wishes  q quit"
+  }
+
+  if game.sitting.is_shot {
+    return "n next family  p prints  a answer  Tab wishes  q quit"
+  }
+
+  "Arrows move  Space pick  Tab wishes  p prints  u undo  s shoot  q quit"
+}
