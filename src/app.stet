@@ -7,7 +7,7 @@ import ./studio { Arrangement, Column, Place, Row }
 import ./wishes { Wish }
 
 // `prints` holds which sheet of them is showing.
-pub type Screen = studio | prints(Size)
+pub type Screen = studio | prints(Size) | help
 
 // Something that can't be taken back, which the player is being asked about.
 pub type Question = shoot | quit

@@ -24,7 +24,40 @@ pub fn draw(game: App) -> Frame {
   match game.screen {
     :studio => studio_page(game)
     :prints(sheet) => prints_page(game, sheet)
+    :help => help_page()
   }
+}
+
+const how_to_play = """
+  You run Studio Soleil, in Bamako. Each family comes in its best clothes, and
+  there is film for one shot. Grant every wish on the list before you take it.
+
+  Faces   Anyone in front, in the same column, hides a face if their head or
+          headwear passes its chin. Look out for tall headwraps. Hidden people
+          are red on the seating plan.
+  Rows    People sit on the mat and the bench, and stand on the floor and the
+          step. Height matters less sitting down.
+  Prints  A small print counts if one rectangle holds all of its faces and no
+          part of another that shows. They needn't be neighbors: a cut can pass
+          over a child's head. A hidden face never counts.
+
+  Arrows or h j k l   move over the seating plan
+  Space or Enter      pick someone, then place them or swap them with another
+  Esc, u              call off a move, undo one
+  Tab, Shift-Tab      look at each wish, and at where a print would be cut
+  p                   see the prints cut out
+  s                   shoot; then a shows an answer, and n calls the next family
+
+  Every family can be given all that it wishes for.
+  """
+
+fn help_page() -> Frame {
+  var frame = Frame.new((columns, rows))
+  frame.put(0, 0, "Everyone in the Picture", Style { bold: true })
+  for index, line in how_to_play.lines() { frame.put(0, 2 + index, line, Style {}) }
+
+  frame.put(0, help_line, "? or Esc back", Style { dim: true })
+  frame
 }
 
 pub fn print_sheets(game: App) -> List<Frame> {
@@ -138,5 +171,5 @@ fn key_help(game: App) -> Str {
     return "n next family  p prints  a answer  Tab wishes  q quit"
   }
 
-  "Arrows move  Space pick  Tab wishes  p prints  u undo  s shoot  q quit"
+  "Arrows move  Space pick  Tab wishes  p prints  u undo  s shoot  ? help  q quit"
 }

@@ -36,6 +36,9 @@ fn handle_keys(edit game: App) {
   match game.screen {
     :studio => handle_studio_keys(edit game)
     :prints(sheet) => handle_prints_keys(edit game, sheet)
+    :help => if pressed('?') or ui.is_pressed(:escape) or pressed_space_or_enter() {
+      game.screen = :studio
+    }
   }
 
   if pressed('q') {
@@ -60,6 +63,8 @@ fn handle_answer(edit game: App, question: Question) {
 
 fn pressed(letter: Char) -> Bool { ui.is_pressed(:char(letter)) }
 
+fn pressed_space_or_enter() -> Bool { pressed(' ') or ui.is_pressed(:enter) }
+
 fn handle_studio_keys(edit game: App) {
   for direction in directions {
     if ui.is_pressed(direction.arrow) or pressed(direction.letter) {
@@ -67,12 +72,13 @@ fn handle_studio_keys(edit game: App) {
     }
   }
 
-  if pressed(' ') or ui.is_pressed(:enter) { game.pick_or_place() }
+  if pressed_space_or_enter() { game.pick_or_place() }
   if ui.is_pressed(:escape) { game.cancel() }
   if ui.is_pressed(:tab) { game.select_next(1) }
   if ui.is_pressed(:tab, mods: :shift) { game.select_next(-1) }
   if pressed('u') { game.undo() }
   if pressed('p') { game.screen = :prints(0) }
+  if pressed('?') { game.screen = :help }
   if pressed('s') { game.reach_for_shutter() }
   if pressed('a') { game.toggle_answer() }
   if pressed('n') { game.call_next_family() }
@@ -80,7 +86,7 @@ fn handle_studio_keys(edit game: App) {
 
 fn handle_prints_keys(edit game: App, sheet: Size) {
   if ui.is_pressed(:escape) { game.screen = :studio }
-  if pressed('p') or pressed(' ') or ui.is_pressed(:enter) {
+  if pressed('p') or pressed_space_or_enter() {
     game.screen = if sheet + 1 < page.print_sheets(game).size {
       :prints(sheet + 1)
     } else {

@@ -194,3 +194,11 @@ test "whatever is pressed, nobody is lost and a photograph stays as it is" (choi
     }
   }
 }
+
+test "? shows how to play, and changes nothing" {
+  var player = Player.new(1, 1)
+  before = player.press("")
+  expect before.contains("? help  q quit")
+  expect player.press("?").contains("Every family can be given all that it wishes for.")
+  expect player.press("lsy" + each("?", " ", escape)) == before
+}
