@@ -45,7 +45,7 @@ pub fn invent(edit rng: Rng, size: FamilySize) -> Family {
     members.push(Person {
       name: names[who],
       height,
-      headwear: pick_headwear(edit rng, height, relative.is_female),
+      headwear: pick_headwear(edit rng, height, relative),
       role: role(relative, height, names),
       outfit: first_outfit + who,
       complexion: rng.below(1000),
@@ -115,11 +115,16 @@ fn pick_height(edit rng: Rng, relative: Relative) -> Height {
   heights[rng.below(4)]
 }
 
-fn pick_headwear(edit rng: Rng, height: Height, is_female: Bool) -> Headwear {
+// The grandmother always has a tall headwrap, so that no family is without one.
+fn pick_headwear(edit rng: Rng, height: Height, relative: Relative) -> Headwear {
   match height {
     :baby => :bare
-    :child => if is_female and rng.chance(0.5) { :scarf } else { :bare }
-    _ if is_female => if rng.chance(0.7) { :headwrap } else { :scarf }
+    :child => if relative.is_female and rng.chance(0.5) { :scarf } else { :bare }
+    _ if relative.is_female => if relative.kin is :elder or rng.chance(0.7) {
+      :headwrap
+    } else {
+      :scarf
+    }
     else => if rng.chance(0.5) { :cap } else { :bare }
   }
 }

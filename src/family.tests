@@ -31,3 +31,7 @@ test "an order names two to four different people" (seed: Int, size: FamilySize)
     expect order.faces.all(who => who < size)
   }
 }
+
+test "every family has a tall headwrap" (seed: Int, size: FamilySize) {
+  expect family_of(seed, size).people.any(person => person.headwear is :headwrap)
+}
