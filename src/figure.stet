@@ -27,7 +27,8 @@ const cloths = [
 
 const motifs = ["◆·◆·◆", "▲▼▲▼▲", "○ ○ ○", "│┊│┊│", "≈≈≈≈≈", "+ + +", "░░░░░"]
 
-const skins = [color(0xA86E44), color(0x96603A), color(0xB47C50), color(0x8A5634)]
+// These stay brown when they're rounded to 256 colors. Shades between them turn pink.
+const skins = [color(0xA87648), color(0x96602E), color(0xB47C50), color(0x8A562E)]
 const black_hair = color(0x140E0C)
 const gray_hair = color(0xC8C8C4)
 const features = color(0x100804)
@@ -100,7 +101,7 @@ fn draw_body(
       canvas.paint(left, row, if is_small { " ▟███▙ " } else { "▗█████▖" }, dress.ground)
       canvas.fill(left + 3, row, "▀", skin, dress.ground)
     } else if row == last_row and sitter.place.row is not :mat {
-      canvas.paint(left, row, if is_small { "  ▀ ▀  " } else { " ▝▀ ▀▘ " }, skin)
+      canvas.paint(left, row, if is_small { "  █ █  " } else { " ▗█ █▖ " }, skin)
     } else {
       draw_band(edit canvas, left, row, if is_small { " ▐   ▌ " } else { "▐     ▌" }, motif, dress)
       if row == lap_row and not is_small {

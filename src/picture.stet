@@ -72,7 +72,7 @@ pub fn Picture.develop(edit self) {
 
 // It's exposed for the faces: red counts most, and the brightest cloth burns out to white.
 fn sepia(shade: Color) -> Color {
-  light = min((8 * Int(shade.red) + 4 * Int(shade.green) + shade.blue) / 10, 255)
+  light = min((7 * Int(shade.red) + 4 * Int(shade.green) + shade.blue) / 10, 255)
   Color { red: u8(light), green: u8(light * 93 / 100), blue: u8(light * 80 / 100) }
 }
 
