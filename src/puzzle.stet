@@ -35,6 +35,7 @@ pub fn generate(seed: Int, number: Number) -> Puzzle {
   claim result.wishes.has(:every_face)
   claim result.wishes.all(wish => wish.is_granted(result.solution))
   claim not result.wishes.all(wish => wish.is_granted(result.arrival))
+  claim result.is_within_reach()
 
   var rng = random.stream(seed, number)
   loop {
@@ -45,9 +46,17 @@ pub fn generate(seed: Int, number: Number) -> Puzzle {
 
 // The solution has to work, and the family mustn't arrive in one.
 fn Puzzle.is_fair(self) -> Bool {
-  @wishes.has(:every_face)
+  @is_within_reach()
+    and @wishes.has(:every_face)
     and @wishes.all(wish => wish.is_granted(@solution))
     and not @wishes.all(wish => wish.is_granted(@arrival))
+}
+
+// The solution is for the people who arrive, in places that the player can move them to.
+fn Puzzle.is_within_reach(self) -> Bool {
+  @solution.sitters.map(sitter => sitter.person) == @arrival.sitters.map(sitter => sitter.person)
+    and @solution.sitters.all(sitter => sitter.place.column < @width)
+    and @arrival.sitters.all(sitter => sitter.place.column < @width)
 }
 
 // Returns none if this family and its orders didn't make a good puzzle.
