@@ -36,3 +36,15 @@ test "it says so if there's no terminal" {
   Terminal.attached = false
   expect main() == 1 and Log.lines.any(line => line.contains("can't use the terminal"))
 }
+
+test "--seed and --family choose the puzzle" {
+  run_as_written()
+  Env.arguments = ["--seed", "1960", "--family", "4294967295"]
+  Stdin.after(1s, "q")
+  expect main() == 0 and Stdout.out.contains("Family 4294967295, seed 1960")
+}
+
+test "there's no family 0" {
+  Env.arguments = ["--family", "0"]
+  expect main() == 2 and Log.lines.any(line => line.contains("has to be 1 or more"))
+}

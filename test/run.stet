@@ -1,6 +1,6 @@
 // Types into the built program, PROGRAM, on a terminal of its own, and checks what it draws.
 //
-// Keep this to starting, a key or two and quitting. Test whole screens with a ui.Session.
+// It hurries through six families. Whole screens are tested with a ui.Session.
 import exec
 import net
 import settings
@@ -31,6 +31,16 @@ fn main() {
   wait_for(terminal, edit screen, "Space pick")
   terminal.add(" ".bytes)
   wait_for(terminal, edit screen, "Space place")
+  terminal.add("s".bytes)
+  wait_for(terminal, edit screen, "Take the picture?")
+  terminal.add("yp".bytes)
+  wait_for(terminal, edit screen, "sheet 1 of 1")
+
+  // On to the sixth family, which is the largest.
+  terminal.add("pnsynsynsynsyn".bytes)
+  wait_for(terminal, edit screen, "of 13 wishes granted")
+  terminal.add("sya".bytes)
+  wait_for(terminal, edit screen, "13 of 13 wishes granted")
   terminal.add("q".bytes)
 
   // Read to the end, since it can't end while the terminal's buffer is full.
