@@ -16,3 +16,19 @@
 5. There's film for one shot. Once it's taken, nothing changes the picture or its score.
 6. The drawing never lies: I can see a face exactly when the game says that it shows, and a print
    that counts shows just the faces that were ordered.
+
+## Other rules that a player would notice
+- The rows from the camera back are the mat, the bench, the floor and the step. Anyone may be put in
+  any of them, and people only hide those in their own column.
+- "Beside" is the next place in the same row. "Right behind" is the same column, one row back.
+  "Away from" rules out all eight places around someone.
+- Every family wants the grandparents on the bench and the baby on the mat. The baby takes a place
+  of its own, and the grandmother always wears a tall headwrap.
+- A family arrives with no more than a third of its wishes granted. Smaller ones get fewer columns.
+- Any arrangement that grants every wish is perfect, whether or not it's the family's own.
+- A print takes in headwear and shoulders where it can do so without letting another face in.
+- A move is previewed, wishes and all, before it's made. Pressing s in the middle of one makes it.
+- The game asks before a shot that leaves a wish ungranted, and before q throws moves away.
+- People smile when every wish that names them is granted.
+- Families keep coming until the player quits. Nothing is saved.
+- In a window smaller than 80 by 24, the game waits, and q quits without asking.
