@@ -45,3 +45,31 @@ test "a hidden face fails both the portrait and its own print" {
   expect wishes.map(wish => wish.is_granted(group)) == [false, true, false]
   expect count_granted(wishes, group) == 1
 }
+
+// Each map is seen from above, with the step at the top. It marks the places from which the first
+// person's wish about the second, who is at the O, is granted.
+fn map_of(wish: Wish, other: (Row, Column)) -> List<Text> {
+  var lines = List<Text>()
+  for row in [Row.step, :floor, :bench, :mat] {
+    var line = ""
+    for column in 0..studio.max_width {
+      place = (row, Column(column))
+      line.add(
+        if place == other { "O" } else if wish.is_granted(pair(place, other)) { "x" } else { "." }
+      )
+    }
+
+    lines.push(line)
+  }
+
+  lines
+}
+
+test "the rows and columns don't wrap around at the corners of the studio" {
+  expect map_of(:beside(0, 1), (:mat, 0)) == ["......", "......", "......", "Ox...."]
+  expect map_of(:behind(0, 1), (:mat, 0)) == ["......", "......", "x.....", "O....."]
+  expect map_of(:apart(0, 1), (:mat, 0)) == ["xxxxxx", "xxxxxx", "..xxxx", "O.xxxx"]
+  expect map_of(:beside(0, 1), (:step, 5)) == ["....xO", "......", "......", "......"]
+  expect map_of(:behind(0, 1), (:step, 5)) == [".....O", "......", "......", "......"]
+  expect map_of(:apart(0, 1), (:step, 5)) == ["xxxx.O", "xxxx..", "xxxxxx", "xxxxxx"]
+}
