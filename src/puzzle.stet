@@ -29,38 +29,51 @@ pub type Puzzle {
   // Where everyone is when the player starts.
   pub readonly arrival: Arrangement,
 }
+  // The solution is for the people who arrive, in places that the player can move them to.
+  claim @solution.has_same_people(@arrival)
+  claim @solution.fits(@width) and @arrival.fits(@width)
+
+  // It shows every face and grants every wish. The way that they arrive grants a third at most.
+  claim @wishes.has(:every_face)
+  claim @wishes.all(wish => wish.is_granted(@solution))
+  claim 3 * wishes.count_granted(@wishes, @arrival) <= @wishes.size
 
 // The same seed and number always give the same puzzle.
 pub fn generate(seed: Int, number: Number) -> Puzzle {
-  claim result.wishes.has(:every_face)
-  claim result.wishes.all(wish => wish.is_granted(result.solution))
   claim not result.wishes.all(wish => wish.is_granted(result.arrival))
-  claim result.is_within_reach()
 
   var rng = random.stream(seed, number)
   loop {
-    puzzle = propose(edit rng, difficulty(number)) else continue
-    if puzzle.is_fair() { return puzzle }
+    draft = propose(edit rng, difficulty(number)) else continue
+    if approve(draft) is some(puzzle) { return puzzle }
   }
 }
 
-// The solution has to work, and the family mustn't arrive in one.
-fn Puzzle.is_fair(self) -> Bool {
-  @is_within_reach()
-    and @wishes.has(:every_face)
-    and @wishes.all(wish => wish.is_granted(@solution))
-    and not @wishes.all(wish => wish.is_granted(@arrival))
+// What the search came up with, before it's checked.
+data Draft {
+  surname: Text,
+  width: Width,
+  wanted: List<Wish>,
+  solution: Arrangement,
+  arrival: Arrangement,
 }
 
-// The solution is for the people who arrive, in places that the player can move them to.
-fn Puzzle.is_within_reach(self) -> Bool {
-  @solution.sitters.map(sitter => sitter.person) == @arrival.sitters.map(sitter => sitter.person)
-    and @solution.sitters.all(sitter => sitter.place.column < @width)
-    and @arrival.sitters.all(sitter => sitter.place.column < @width)
+// Returns none unless the solution works, and the family arrives far from one.
+fn approve(take draft: Draft) -> Puzzle? {
+  Draft { surname, width, wanted, solution, arrival } = take draft
+  is_fair = solution.sitters.map(it => it.person) == arrival.sitters.map(it => it.person)
+    and solution.sitters.all(sitter => sitter.place.column < width)
+    and arrival.sitters.all(sitter => sitter.place.column < width)
+    and wanted.has(:every_face)
+    and wanted.all(wish => wish.is_granted(solution))
+    and 3 * wishes.count_granted(wanted, arrival) <= wanted.size
+
+  if not is_fair { return none }
+  Puzzle { surname, width, wishes: wanted, solution, arrival }
 }
 
-// Returns none if this family and its orders didn't make a good puzzle.
-fn propose(edit rng: Rng, level: Difficulty) -> Puzzle? {
+// Returns none if this family and its orders couldn't be arranged.
+fn propose(edit rng: Rng, level: Difficulty) -> Draft? {
   clients = family.invent(edit rng, level.size)
   customs: List<Wish> = [
     :in_row([family.grandmother, family.grandfather], :bench),
@@ -79,9 +92,8 @@ fn propose(edit rng: Rng, level: Difficulty) -> Puzzle? {
   // The baby is set down safely, but the others stop wherever they like.
   var arrival = search.scatter(edit rng, clients.people, level.width)
   search.improve(edit rng, edit arrival, level.width, customs[1..])
-  if 3 * wishes.count_granted(wanted, arrival) > wanted.size { return none }
 
-  Puzzle { surname: clients.surname, width: level.width, wishes: wanted, solution, arrival }
+  Draft { surname: clients.surname, width: level.width, wanted, solution, arrival }
 }
 
 // The first order is for three faces or more, since a pair is easy to cut out.

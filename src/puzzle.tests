@@ -1,3 +1,5 @@
+import ./fixtures { arrange }
+
 type EarlyNumber = Int where 1 <= it <= 7
 
 fn expect_sound(puzzle: Puzzle, level: Difficulty) {
@@ -5,6 +7,12 @@ fn expect_sound(puzzle: Puzzle, level: Difficulty) {
   expect wishes.hidden_faces(puzzle.solution).is_empty()
   expect puzzle.wishes.count(wish => wish is :print(_)) == level.prints
   expect puzzle.wishes.size == 3 + level.prints + level.requests
+
+  // Every family wants its grandparents on the bench and its baby on the mat.
+  people = puzzle.arrival.sitters.map(it => it.person)
+  expect puzzle.wishes.has(:in_row([0, 1], :bench)) and puzzle.wishes.has(:in_row([4], :mat))
+  expect people[0].role == "the grandmother" and people[0].headwear is :headwrap
+  expect people[1].role == "the grandfather" and people[4].height is :baby
 
   // The solution is for the people who arrive, in the places that the player can reach.
   expect puzzle.arrival.sitters.size == level.size
@@ -32,4 +40,40 @@ test "a seed always gives the same family, and the next in line is another" {
 test "a family arrives with most of its wishes still to grant" {
   puzzle = generate(each(0..5), each(1, 3, 6))
   expect 3 * wishes.count_granted(puzzle.wishes, puzzle.arrival) <= puzzle.wishes.size
+}
+
+test "families grow from 7 people to 18, and smaller ones get fewer columns" {
+  line = List.filled_by(7, index => generate(1960, index + 1))
+  expect line.map(puzzle => puzzle.arrival.sitters.size) == [7, 10, 12, 14, 16, 18, 18]
+  expect line.map(puzzle => puzzle.width) == [3, 4, 5, 5, 6, 6, 6]
+}
+
+// Two people who want to be side by side, and arrive with one hiding the other.
+fn fair_draft() -> Draft {
+  Draft {
+    surname: "Keïta",
+    width: 2,
+    wanted: [:every_face, :beside(0, 1), :in_row([0], :floor)],
+    solution: arrange([(:floor, 0, :tall, :bare), (:floor, 1, :child, :bare)]),
+    arrival: arrange([(:floor, 0, :tall, :bare), (:step, 0, :child, :bare)]),
+  }
+}
+
+test "a draft is approved, but not with any one thing wrong" {
+  fair = fair_draft()
+  expect approve(fair) is not none
+
+  other_people = arrange([(:floor, 0, :tall, :bare), (:floor, 1, :short, :bare)])
+  too_far_right = arrange([(:floor, 1, :tall, :bare), (:floor, 2, :child, :bare)])
+  hidden_out_of_reach = arrange([(:floor, 2, :tall, :bare), (:step, 2, :child, :bare)])
+  nearly_there = arrange([(:floor, 0, :tall, :bare), (:step, 1, :child, :bare)])
+  expect approve(Draft { ..fair, solution: other_people }) is none
+  expect approve(Draft { ..fair, solution: too_far_right }) is none
+  expect approve(Draft { ..fair, arrival: hidden_out_of_reach }) is none
+  expect approve(Draft { ..fair, arrival: nearly_there }) is none
+  expect approve(Draft { ..fair, wanted: [:beside(0, 1)] }) is none
+  expect approve(Draft {
+    ..fair,
+    wanted: fair.wanted + [:apart(0, 1), :beside(1, 0), :beside(0, 1)],
+  }) is none
 }

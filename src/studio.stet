@@ -44,6 +44,16 @@ pub type Arrangement { pub readonly sitters: List<Sitter> = [] }
     every b in 0..@sitters.size { a == b or @sitters[a].place != @sitters[b].place }
   }
 
+pub spec fn Arrangement.has_same_people(self, other: Arrangement) -> Bool {
+  @sitters.size == other.sitters.size
+    and every who, sitter in @sitters { sitter.person == other.sitters[who].person }
+}
+
+// Whether everyone is within this many columns.
+pub spec fn Arrangement.fits(self, width: Int) -> Bool {
+  every sitter in @sitters { sitter.place.column < width }
+}
+
 pub fn Arrangement.new() -> Arrangement { Arrangement {} }
 
 pub fn Arrangement.add(edit self, take person: Person, place: Place) {
