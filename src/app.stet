@@ -32,6 +32,12 @@ pub type App {
   // No move is tried out on a photograph, and the answer is a secret until there is one.
   claim if @sitting.is_shot { @leading_from is none } else { not @shows_answer }
 
+  // The cursor stays in the family's columns, so nobody can be led out of them.
+  claim @cursor.column < @sitting.puzzle.width
+  claim if @leading_from is some(from) {
+    from.column < @sitting.puzzle.width and @sitting.group.who_is_at(from) is not none
+  }
+
   // After the shot, nothing changes the picture or the score until the next family comes in.
   claim every method {
     if old @sitting.is_shot {

@@ -11,18 +11,51 @@ pub type Sitting {
   pub readonly is_shot: Bool = false,
 }
   // The people in the studio are always the ones who arrived.
-  claim @group.sitters.size == @puzzle.arrival.sitters.size
-  claim every who, sitter in @group.sitters { sitter.person == @puzzle.arrival.sitters[who].person }
+  claim @group.has_same_people(@puzzle.arrival)
+
+  // Nobody is outside the family's columns, and no undo would take them there.
+  claim @group.fits(@puzzle.width)
+  claim every move in @moves {
+    move.0.column < @puzzle.width and move.1.column < @puzzle.width
+  }
+
+  // The moves are the whole story of how everyone got from where they arrived to where they are.
+  claim every who, sitter in @group.sitters {
+    sitter.place == place_after(@puzzle.arrival.sitters[who].place, @moves)
+  }
+
+  // The family and its wishes never change.
+  claim every method { identical(@puzzle, old @puzzle) }
 
   // There's film for only one shot.
   claim every method {
     if old @is_shot { identical(self, old self) }
   }
 
-pub fn Sitting.new(take puzzle: Puzzle) -> Sitting { Sitting { group: puzzle.arrival, puzzle } }
+pub spec fn place_after(start: Place, moves: [(Place, Place)]) -> Place {
+  (a, b) = moves.last() else return start
+  studio.exchanged(place_after(start, moves[..moves.size - 1]), a, b)
+}
+
+pub fn Sitting.new(take puzzle: Puzzle) -> Sitting {
+  claim identical(result.puzzle, puzzle) and result.is_fresh()
+
+  Sitting { group: puzzle.arrival, puzzle }
+}
+
+// The family is as it arrived, and the film hasn't been used.
+pub spec fn Sitting.is_fresh(self) -> Bool {
+  @group == @puzzle.arrival and @moves.is_empty() and not @is_shot
+}
 
 pub fn Sitting.swap(edit self, a: Place, b: Place) {
   require a.column < @puzzle.width and b.column < @puzzle.width
+  proved require a.column < @puzzle.width and b.column < @puzzle.width
+  claim @is_shot == old @is_shot
+  claim if not @is_shot {
+    @group.is_swap_of(old @group, a, b)
+      and @moves == if a == b { old @moves } else { old @moves + [(a, b)] }
+  }
 
   if @is_shot or a == b { return }
   @group.swap(a, b)
@@ -31,6 +64,15 @@ pub fn Sitting.swap(edit self, a: Place, b: Place) {
 
 // Takes back the last move, and returns the place that it began from.
 pub fn Sitting.undo(edit self) -> Place? {
+  claim @is_shot == old @is_shot
+  claim if not @is_shot and (old @moves).last() is some((from, to)) {
+    result == from
+      and @group.is_swap_of(old @group, from, to)
+      and old @moves == @moves + [(from, to)]
+  } else {
+    result is none and identical(self, old self)
+  }
+
   if @is_shot { return none }
   (from, to) = try @moves.pop()
   @group.swap(from, to)
@@ -48,3 +90,14 @@ pub fn Sitting.granted(self) -> Size { wishes.count_granted(@puzzle.wishes, @gro
 pub fn Sitting.ungranted(self) -> Int { @puzzle.wishes.size - @granted() }
 
 pub fn Sitting.is_perfect(self) -> Bool { @ungranted() == 0 }
+
+// Nothing calls this. It proves that undo puts back exactly what a move changed.
+pub fn undo_reverses_a_move(take visit: Sitting, a: Place, b: Place) -> Bool {
+  claim result
+
+  if a == b or a.column >= visit.puzzle.width or b.column >= visit.puzzle.width { return true }
+  var after = copy visit
+  after.swap(a, b)
+  _ = after.undo()
+  after == visit
+}

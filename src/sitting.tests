@@ -19,6 +19,21 @@ test "undoing every move brings back the way they arrived" (moves: List<(Place, 
   expect sitting.group == sitting.puzzle.arrival
 }
 
+test "each undo takes back one move, latest first" (moves: List<(Place, Place)>) {
+  var sitting = large_sitting(), history = List<(Arrangement, Place)>()
+  for (a, b) in moves {
+    // Putting someone back where they were isn't a move.
+    if a != b { history.push((sitting.group, a)) }
+    sitting.swap(a, b)
+  }
+
+  for _, (before, from) in reverse history {
+    expect sitting.undo() == from and sitting.group == before
+  }
+
+  expect sitting.undo() is none
+}
+
 test "nothing moves after the shot" {
   var sitting = large_sitting()
   (a, b) = (sitting.group.sitters[0].place, sitting.group.sitters[1].place)

@@ -54,6 +54,17 @@ pub spec fn Arrangement.fits(self, width: Int) -> Bool {
   every sitter in @sitters { sitter.place.column < width }
 }
 
+// Where someone in this place ends up when a and b are swapped.
+pub spec fn exchanged(place: Place, a: Place, b: Place) -> Place {
+  if place == a { b } else if place == b { a } else { place }
+}
+
+// Everyone is still here, and only the people in those two places have moved, each to the other.
+pub spec fn Arrangement.is_swap_of(self, before: Arrangement, a: Place, b: Place) -> Bool {
+  @has_same_people(before)
+    and every who, sitter in @sitters { sitter.place == exchanged(before.sitters[who].place, a, b) }
+}
+
 pub fn Arrangement.new() -> Arrangement { Arrangement {} }
 
 pub fn Arrangement.add(edit self, take person: Person, place: Place) {
@@ -68,13 +79,7 @@ pub fn Arrangement.who_is_at(self, place: Place) -> Size? {
 
 // Exchanges whoever is in these two places. Either may be empty, and doing it again undoes it.
 pub fn Arrangement.swap(edit self, a: Place, b: Place) {
-  // Everyone is still here, and only the people in those two places have moved.
-  claim @sitters.size == (old @sitters).size
-  claim every who, before in old @sitters {
-    @sitters[who].person == before.person
-      and @sitters[who].place
-        == if before.place == a { b } else if before.place == b { a } else { before.place }
-  }
+  claim @is_swap_of(old self, a, b)
 
   (from_a, from_b) = (@who_is_at(a), @who_is_at(b))
   if from_a is some(who) { @sitters[who].place = b }
