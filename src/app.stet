@@ -4,7 +4,7 @@ import ./family
 import ./puzzle { Number }
 import ./sitting { Sitting }
 import ./studio { Arrangement, Column, Place, Row }
-import ./wishes { Wish }
+import ./wishes { Wish, depth }
 
 // `prints` holds which sheet of them is showing.
 pub type Screen = studio | prints(Size) | help
@@ -38,6 +38,12 @@ pub type App {
     from.column < @sitting.puzzle.width and @sitting.group.who_is_at(from) is not none
   }
 
+  // Only placing someone, undoing and calling the next family move anybody. Reaching for the
+  // shutter places whoever is being led.
+  claim every method except [pick_or_place, undo, reach_for_shutter, call_next_family] {
+    @sitting.group == old @sitting.group and @sitting.moves == old @sitting.moves
+  }
+
   // After the shot, nothing changes the picture or the score until the next family comes in.
   claim every method {
     if old @sitting.is_shot {
@@ -62,13 +68,44 @@ pub fn App.preview(self) -> Arrangement {
 
 // The cursor stops at the edges of the studio.
 pub fn App.move_cursor(edit self, right: i8, back: i8) {
+  claim identical(self, App { ..old self, cursor: @cursor })
+  claim if 0 <= old @cursor.column + right < @sitting.puzzle.width
+      and 0 <= depth(old @cursor.row) + back <= depth(:step) {
+    @cursor.column == old @cursor.column + right
+      and depth(@cursor.row) == depth(old @cursor.row) + back
+  } else {
+    @cursor == old @cursor
+  }
+
   column = @cursor.column + right
   row = Row.all.get(Int(@cursor.row) + back) else return
   if 0 <= column < @sitting.puzzle.width { @cursor = Place { row, column: Column(column) } }
 }
 
+// The person who was led from there has changed places with whoever was at the cursor, and that's
+// the next move that undo would take back.
+pub spec fn App.has_placed(self, before: App, from: Place) -> Bool {
+  @leading_from is none
+    and @sitting.group.is_swap_of(before.sitting.group, from, before.cursor)
+    and @sitting.moves
+      == before.sitting.moves + if from == before.cursor { [] } else { [(from, before.cursor)] }
+}
+
 // Picks the person at the cursor, or places the one who was picked.
 pub fn App.pick_or_place(edit self) {
+  claim @cursor == old @cursor
+  claim if old @leading_from is some(from) {
+    @has_placed(old self, from)
+  } else {
+    identical(@sitting, old @sitting)
+      and @leading_from
+        == if @sitting.is_shot or @sitting.group.who_is_at(@cursor) is none {
+          none
+        } else {
+          @cursor
+        }
+  }
+
   if @leading_from.take() is some(from) {
     @sitting.swap(from, @cursor)
   } else if not @sitting.is_shot and @sitting.group.who_is_at(@cursor) is not none {
@@ -78,11 +115,24 @@ pub fn App.pick_or_place(edit self) {
 
 // Calls off the move that's being tried, or else stops looking at a wish.
 pub fn App.cancel(edit self) {
+  claim @leading_from is none and @cursor == (old @leading_from else old @cursor)
+
   if @leading_from.take() is some(from) { @cursor = from } else { @selected = none }
 }
 
 // A move that's only being tried out counts as the last one.
 pub fn App.undo(edit self) {
+  claim @leading_from is none
+  claim if old @leading_from is none
+      and not old @sitting.is_shot
+      and (old @sitting.moves).last() is some((from, to)) {
+    @sitting.group.is_swap_of(old @sitting.group, from, to)
+      and @sitting.moves + [(from, to)] == old @sitting.moves
+      and @cursor == from
+  } else {
+    identical(@sitting, old @sitting)
+  }
+
   if @leading_from is not none { return @cancel() }
   if @sitting.undo() is some(from) { @cursor = from }
 }
@@ -99,6 +149,12 @@ pub fn App.selected_wish(self) -> Wish? { @sitting.puzzle.wishes[try @selected] 
 // The camera takes what's on the screen, so whoever is being led stays where they are. A portrait
 // that would disappoint the family is asked about first.
 pub fn App.reach_for_shutter(edit self) {
+  claim if old @leading_from is some(from) {
+    @has_placed(old self, from)
+  } else {
+    @sitting.group == old @sitting.group and @sitting.moves == old @sitting.moves
+  }
+
   if @sitting.is_shot { return }
   if @leading_from is not none { @pick_or_place() }
   if @sitting.is_perfect() { @shoot() } else { @question = :shoot }
