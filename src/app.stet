@@ -44,6 +44,22 @@ pub type App {
     @sitting.group == old @sitting.group and @sitting.moves == old @sitting.moves
   }
 
+  // A shot counts once, when it's taken, and as perfect exactly when it grants every wish.
+  claim 0 <= @perfect_shots <= @shots
+  claim every method {
+    if @sitting.is_shot and not old @sitting.is_shot {
+      @shots == old @shots + 1
+        and @perfect_shots == old @perfect_shots + if @sitting.grants_every_wish() { 1 } else { 0 }
+    } else {
+      @shots == old @shots and @perfect_shots == old @perfect_shots
+    }
+  }
+
+  // Nothing else uses up the film.
+  claim every method except [reach_for_shutter, shoot, call_next_family] {
+    @sitting.is_shot == old @sitting.is_shot
+  }
+
   // After the shot, nothing changes the picture or the score until the next family comes in.
   claim every method {
     if old @sitting.is_shot {
@@ -54,6 +70,8 @@ pub type App {
   }
 
 pub fn App.new(seed: Int, number: Number) -> App {
+  claim result.shots == 0 and result.perfect_shots == 0
+
   visit = Sitting.new(puzzle.generate(seed, number))
   App { seed, number, cursor: visit.group.sitters[family.grandmother].place, sitting: visit }
 }
@@ -155,12 +173,22 @@ pub fn App.reach_for_shutter(edit self) {
     @sitting.group == old @sitting.group and @sitting.moves == old @sitting.moves
   }
 
+  claim if not old @sitting.is_shot {
+    if @sitting.grants_every_wish() {
+      @sitting.is_shot
+    } else {
+      not @sitting.is_shot and @question == :shoot
+    }
+  }
+
   if @sitting.is_shot { return }
   if @leading_from is not none { @pick_or_place() }
   if @sitting.is_perfect() { @shoot() } else { @question = :shoot }
 }
 
 pub fn App.shoot(edit self) {
+  claim @sitting.is_shot
+
   if @sitting.is_shot { return }
   (@leading_from, @selected) = (none, none)
   @sitting.shoot()

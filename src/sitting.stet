@@ -89,7 +89,20 @@ pub fn Sitting.granted(self) -> Size { wishes.count_granted(@puzzle.wishes, @gro
 
 pub fn Sitting.ungranted(self) -> Int { @puzzle.wishes.size - @granted() }
 
-pub fn Sitting.is_perfect(self) -> Bool { @ungranted() == 0 }
+pub spec fn Sitting.grants_every_wish(self) -> Bool {
+  every wish in @puzzle.wishes { wish.is_granted(@group) }
+}
+
+pub fn Sitting.is_perfect(self) -> Bool {
+  claim result == @grants_every_wish()
+
+  // No family is sent home happy with somebody's face missing.
+  claim if result {
+    every who in 0..@group.sitters.size { @group.shows(who) }
+  }
+
+  @ungranted() == 0
+}
 
 // Nothing calls this. It proves that undo puts back exactly what a move changed.
 pub fn undo_reverses_a_move(take visit: Sitting, a: Place, b: Place) -> Bool {
