@@ -38,9 +38,9 @@ pub type App {
     from.column < @sitting.puzzle.width and @sitting.group.who_is_at(from) is not none
   }
 
-  // Only placing someone, undoing and calling the next family move anybody. Reaching for the
-  // shutter places whoever is being led.
-  claim every method except [pick_or_place, undo, reach_for_shutter, call_next_family] {
+  // Only placing someone, undoing and calling the next family move anybody. The shutter places
+  // whoever is being led.
+  claim every method except [pick_or_place, undo, reach_for_shutter, shoot, call_next_family] {
     @sitting.group == old @sitting.group and @sitting.moves == old @sitting.moves
   }
 
@@ -60,16 +60,21 @@ pub type App {
     @sitting.is_shot == old @sitting.is_shot
   }
 
-  // After the shot, nothing changes the picture or the score until the next family comes in.
-  claim every method {
-    if old @sitting.is_shot {
-      @shots == old @shots
-        and @perfect_shots == old @perfect_shots
-        and (@number == old @number + 1 or identical(@sitting, old @sitting))
-    }
+  // The family stays until the next one is called, and its photograph stays as it was taken.
+  claim every method except [call_next_family] {
+    @seed == old @seed
+      and @number == old @number
+      and identical(@sitting.puzzle, old @sitting.puzzle)
+      and if old @sitting.is_shot { identical(@sitting, old @sitting) }
+  }
+
+  // The answer is shown only to a player who asks for it.
+  claim every method except [toggle_answer] {
+    if @shows_answer { old @shows_answer }
   }
 
 pub fn App.new(seed: Int, number: Number) -> App {
+  claim result.seed == seed and result.number == number and result.sitting.is_fresh()
   claim result.shots == 0 and result.perfect_shots == 0
 
   visit = Sitting.new(puzzle.generate(seed, number))
@@ -78,6 +83,17 @@ pub fn App.new(seed: Int, number: Number) -> App {
 
 // Returns what to show, which includes the move that the player is trying out.
 pub fn App.preview(self) -> Arrangement {
+  // Until the shot, this depends on the player's own moves alone, so it keeps the answer secret.
+  claim if not @sitting.is_shot {
+    result.is_swap_of(@sitting.group, @leading_from else @cursor, @cursor)
+  }
+
+  claim if @sitting.is_shot {
+    result == if @shows_answer { @sitting.puzzle.solution } else { @sitting.group }
+  }
+
+  claim result.has_same_people(@sitting.puzzle.arrival) and result.fits(@sitting.puzzle.width)
+
   if @shows_answer { return @sitting.puzzle.solution }
   var group = copy @sitting.group
   if @leading_from is some(from) { group.swap(from, @cursor) }
@@ -173,6 +189,7 @@ pub fn App.reach_for_shutter(edit self) {
     @sitting.group == old @sitting.group and @sitting.moves == old @sitting.moves
   }
 
+  claim if not old @sitting.is_shot { @sitting.group == (old self).preview() }
   claim if not old @sitting.is_shot {
     if @sitting.grants_every_wish() {
       @sitting.is_shot
@@ -188,19 +205,30 @@ pub fn App.reach_for_shutter(edit self) {
 
 pub fn App.shoot(edit self) {
   claim @sitting.is_shot
+  claim if not old @sitting.is_shot { @sitting.group == (old self).preview() }
 
   if @sitting.is_shot { return }
-  (@leading_from, @selected) = (none, none)
+  if @leading_from is not none { @pick_or_place() }
+  @selected = none
   @sitting.shoot()
   @shots += 1
   if @sitting.is_perfect() { @perfect_shots += 1 }
 }
 
 pub fn App.toggle_answer(edit self) {
+  claim @shows_answer == (@sitting.is_shot and not old @shows_answer)
+
   if @sitting.is_shot { @shows_answer = not @shows_answer }
 }
 
 pub fn App.call_next_family(edit self) {
+  // A family is never sent away before its shot.
+  claim if old @sitting.is_shot {
+    @seed == old @seed and @number == old @number + 1 and @sitting.is_fresh()
+  } else {
+    identical(self, old self)
+  }
+
   if not @sitting.is_shot { return }
   self = App { ..App.new(@seed, @number + 1), shots: @shots, perfect_shots: @perfect_shots }
 }

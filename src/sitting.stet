@@ -80,7 +80,7 @@ pub fn Sitting.undo(edit self) -> Place? {
 }
 
 pub fn Sitting.shoot(edit self) {
-  claim @is_shot and @group == old @group
+  claim @is_shot and @group == old @group and @moves == old @moves
 
   @is_shot = true
 }
