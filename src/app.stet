@@ -89,12 +89,12 @@ pub fn App.preview(self) -> Arrangement {
   }
 
   claim if @sitting.is_shot {
-    result == if @shows_answer { @sitting.puzzle.solution } else { @sitting.group }
+    result == if @shows_answer { @sitting.puzzle.answer() } else { @sitting.group }
   }
 
   claim result.has_same_people(@sitting.puzzle.arrival) and result.fits(@sitting.puzzle.width)
 
-  if @shows_answer { return @sitting.puzzle.solution }
+  if @shows_answer { return @sitting.puzzle.answer() }
   var group = copy @sitting.group
   if @leading_from is some(from) { group.swap(from, @cursor) }
   group

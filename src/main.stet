@@ -7,7 +7,11 @@ import screen_io { ScreenIo }
 import terminal
 import extra/term_ui as ui
 import ./app { App }
+import ./puzzle
 import ./view
+
+// The answer can reach the screen only by way of the preview, which keeps it back until the shot.
+claim never uses puzzle.Puzzle.answer except [App.preview]
 
 type FamilyNumber = u32 where it >= 1, "has to be 1 or more"
 

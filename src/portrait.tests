@@ -45,7 +45,7 @@ test "the same goes for a crowd" (entries: List<Entry>) { expect_honest(arrange(
 test "and for families in their own clothes" {
   made = puzzle.generate(each(0..10), 6)
   expect_honest(made.arrival)
-  expect_honest(made.solution)
+  expect_honest(made.answer())
 }
 
 test "people smile only once their wishes are granted" {
@@ -72,8 +72,8 @@ test "so does each print of a family's own arrangement" {
     :print(order) = wish else continue
 
     // Only the people who were ordered frown, so a smile would be a stranger's.
-    whole = draw(made.solution, 6, [:in_row(order.faces, :mat), :in_row(order.faces, :step)])
-    print = whole.cut(area_of(crop.framed(made.solution, order.faces)))
+    whole = draw(made.answer(), 6, [:in_row(order.faces, :mat), :in_row(order.faces, :step)])
+    print = whole.cut(area_of(crop.framed(made.answer(), order.faces)))
     expect text_of(print).count("•-•") == order.faces.size and count_faces(print) == 0
   }
 }

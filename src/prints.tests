@@ -7,7 +7,7 @@ fn sheets_of(group: Arrangement, wanted: [Wish]) -> List<Text> {
 
 test "a solved family's sheets have each print, with all of its faces" {
   made = puzzle.generate(each(0..10), 6)
-  text = sheets_of(made.solution, made.wishes).join("\n")
+  text = sheets_of(made.answer(), made.wishes).join("\n")
   expect text.count("✓ counts") == 4
   expect text.count("•‿•")
     == made.wishes.filter(wish => wish is :print(_)).sum(wish => wish.people().size)

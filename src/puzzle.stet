@@ -25,7 +25,7 @@ pub type Puzzle {
   // How many columns of the studio are in use.
   pub readonly width: Width,
   pub readonly wishes: List<Wish>,
-  pub readonly solution: Arrangement,
+  solution: Arrangement,
   // Where everyone is when the player starts.
   pub readonly arrival: Arrangement,
 }
@@ -37,6 +37,9 @@ pub type Puzzle {
   claim @wishes.has(:every_face)
   claim @wishes.all(wish => wish.is_granted(@solution))
   claim 3 * wishes.count_granted(@wishes, @arrival) <= @wishes.size
+
+// This is the only way for another module to read the solution. main.stet says which may call it.
+pub fn Puzzle.answer(self) -> read Arrangement { @solution }
 
 // The same seed and number always give the same puzzle.
 pub fn generate(seed: Int, number: Number) -> Puzzle {

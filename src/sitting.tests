@@ -4,7 +4,7 @@ fn large_sitting() -> Sitting { Sitting.new(puzzle.generate(1, 6)) }
 test "moving each person to their place in the solution is perfect" {
   var sitting = Sitting.new(puzzle.generate(each(0..4), each(1, 2, 3, 4, 5, 6)))
   expect not sitting.is_perfect()
-  for who, sitter in copy sitting.puzzle.solution.sitters {
+  for who, sitter in copy sitting.puzzle.answer().sitters {
     sitting.swap(sitting.group.sitters[who].place, sitter.place)
   }
 

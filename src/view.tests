@@ -76,7 +76,7 @@ test "a screen of any size can be drawn" (columns: u8, rows: u8) {
 
 // Returns the screen once everyone has been led to their place in the solution.
 fn Player.solve(edit self) -> Text {
-  for who, sitter in copy @game.sitting.puzzle.solution.sitters {
+  for who, sitter in copy @game.sitting.puzzle.answer().sitters {
     _ = @press("{keys_to(@place_of(who))} {keys_to(sitter.place)} ")
   }
 
