@@ -114,3 +114,22 @@ pub fn undo_reverses_a_move(take visit: Sitting, a: Place, b: Place) -> Bool {
   _ = after.undo()
   after == visit
 }
+
+// Nothing calls this either. It proves that no sitting is ever lost before its shot: from wherever
+// the family is, one move for each person makes the portrait perfect.
+pub fn can_be_made_perfect(take visit: Sitting) -> Bool {
+  claim result
+
+  if visit.is_shot { return true }
+  answer = copy visit.puzzle.answer()
+  for who, sitter in answer.sitters {
+    invariant not visit.is_shot and identical(visit.puzzle, old visit.puzzle)
+    invariant every done in 0..who {
+      visit.group.sitters[done].place == answer.sitters[done].place
+    }
+
+    visit.swap(visit.group.sitters[who].place, sitter.place)
+  }
+
+  visit.is_perfect()
+}
