@@ -2,7 +2,7 @@
 //
 // The eyes and mouth are the middle three cells at the level of the chin. Every line of a figure,
 // from its lap up to `Sitter.top`, covers those three cells, and nothing is drawn above that. So a
-// face is painted over exactly when the rules say that it's hidden.
+// face's eyes are painted over exactly when the rules say that it's hidden.
 import ./picture { Color, Picture, color }
 import ./studio { Sitter }
 
@@ -34,7 +34,14 @@ const gray_hair = color(0xC8C8C4)
 const features = color(0x100804)
 
 // `chin_row` is the picture's row for the level of this person's chin.
-pub fn draw(edit canvas: Picture, left: Int, chin_row: Int, sitter: Sitter, is_content: Bool) {
+pub fn draw(
+  edit canvas: Picture,
+  left: Int,
+  chin_row: Int,
+  sitter: Sitter,
+  is_content: Bool,
+  is_hidden: Bool,
+) {
   person = sitter.person
   dress = cloths[person.outfit % cloths.size]
   skin = skins[person.complexion % skins.size]
@@ -45,15 +52,19 @@ pub fn draw(edit canvas: Picture, left: Int, chin_row: Int, sitter: Sitter, is_c
     :scarf | :headwrap => dress.print
   }
 
+  // A hidden person's head may still rise above the one in front. Only their hair or headwear shows
+  // there, since a forehead would be a stranger's in a print that counts.
+  face = if is_hidden { brow } else { skin }
+
   if person.height is :baby {
     canvas.paint(left, chin_row - 1, " ▗▄▄▄▖ ", brow)
   } else {
     canvas.paint(left, chin_row - 1, " ▐   ▌ ", brow)
-    canvas.fill(left + 2, chin_row - 1, "▀▀▀", brow, skin)
+    canvas.fill(left + 2, chin_row - 1, "▀▀▀", brow, face)
   }
 
-  canvas.paint(left, chin_row, " ▐   ▌ ", skin)
-  canvas.fill(left + 2, chin_row, if is_content { "•‿•" } else { "•-•" }, features, skin)
+  canvas.paint(left, chin_row, " ▐   ▌ ", face)
+  canvas.fill(left + 2, chin_row, if is_content { "•‿•" } else { "•-•" }, features, face)
 
   match person.headwear {
     :bare => {}

@@ -37,7 +37,14 @@ pub fn draw(group: Arrangement, width: Width, wanted: [Wish]) -> Picture {
     for who, sitter in group.sitters {
       if sitter.place.row != row { continue }
       left = left_of(sitter.place.column)
-      figure.draw(edit canvas, left, row_of(sitter.chin()), sitter, not let_down.has(who))
+      figure.draw(
+        edit canvas,
+        left,
+        row_of(sitter.chin()),
+        sitter,
+        is_content: not let_down.has(who),
+        is_hidden: not group.shows(who),
+      )
     }
   }
 

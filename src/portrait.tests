@@ -1,18 +1,26 @@
-import extra/tui { Frame }
+import ./faces { alone, crowd, face_area, skin_seen, text_of }
 import ./fixtures { Entry, arrange }
 import ./people { Headwear, Height }
 import ./puzzle
-
-fn text_of(canvas: Picture) -> Text {
-  var frame = Frame.new((canvas.columns, rows))
-  canvas.put_on(edit frame, 0, 0)
-  frame.text()
-}
+import ./search
 
 fn count_faces(canvas: Picture) -> Int { text_of(canvas).count("•‿•") }
 
-fn expect_honest(group: Arrangement) {
-  text = text_of(draw(group, 6, []))
+fn expect_honest(group: Arrangement, width: Width) {
+  whole = draw(group, width, [])
+  for who, sitter in group.sitters {
+    face = face_area(sitter, width)
+    seen = skin_seen(group, width, who, face)
+    if group.shows(who) {
+      // The forehead and cheeks are all there, just as if nobody else were.
+      expect seen == skin_seen(alone(sitter), width, 0, face)
+      expect text_of(whole.cut(face)) == text_of(draw(alone(sitter), width, []).cut(face))
+    } else {
+      expect seen.is_empty()
+    }
+  }
+
+  text = text_of(whole)
   var shown = 0
   for who, sitter in group.sitters {
     if not group.shows(who) { continue }
@@ -25,7 +33,29 @@ fn expect_honest(group: Arrangement) {
   expect text.count("•‿•") == shown and text.count("•") == 2 * shown and text.count("‿") == shown
 }
 
+test "a face is drawn just where the rules measure it, in every place of every studio" {
+  width: Width = each(1, 2, 3, 4, 5, 6)
+  for place in search.all_places(width) {
+    for height in Height.all {
+      group = arrange([(place.row, place.column, height, :bare)])
+      face = face_area(group.sitters[0], width)
+
+      // The smallest crop has a cell to spare on each side, for the marks.
+      expect area_of(crop.around(group, [0]))
+        == Area { ..face, left: face.left - 1, right: face.right + 1 }
+
+      // All of the skin above the neck is in that area. A baby's hair comes down to its eyes.
+      above_neck = Area { left: 0, right: left_of(width) + margin, top: 0, bottom: face.bottom }
+      seen = skin_seen(group, width, 0, above_neck)
+      expect seen == skin_seen(group, width, 0, face)
+      expect seen.size == if height is :baby { 5 } else { 8 }
+    }
+  }
+}
+
 test "of any two people in line, a face is drawn exactly when the rules say that it shows" {
+  // Headwraps come in three shapes.
+  outfit: u8 = each(0, 1, 2)
   var looks = List<Entry>()
   for row in Row.all {
     for height in Height.all {
@@ -35,17 +65,23 @@ test "of any two people in line, a face is drawn exactly when the rules say that
 
   for front in looks {
     for back in looks {
-      if Int(front.0) < Int(back.0) { expect_honest(arrange([front, back])) }
+      if Int(front.0) < Int(back.0) { expect_honest(crowd([front, back], 1, outfit), 1) }
     }
   }
 }
 
-test "the same goes for a crowd" (entries: List<Entry>) { expect_honest(arrange(entries)) }
+test "the same goes for a crowd, in a studio of any width" (
+  entries: List<Entry>,
+  width: Width,
+  outfit: u8,
+) {
+  expect_honest(crowd(entries, width, outfit), width)
+}
 
 test "and for families in their own clothes" {
-  made = puzzle.generate(each(0..10), 6)
-  expect_honest(made.arrival)
-  expect_honest(made.answer())
+  made = puzzle.generate(each(0..10), each(1..=6))
+  expect_honest(made.arrival, made.width)
+  expect_honest(made.answer(), made.width)
 }
 
 test "people smile only once their wishes are granted" {
@@ -86,4 +122,12 @@ test "marks cover no face" (first: Entry, others: List<Entry>) {
   for sitter in group.sitters { mark_face(edit canvas, sitter) }
 
   expect count_faces(canvas) == before
+}
+
+test "a hidden stranger's forehead doesn't show in a print that counts" {
+  // C's eyes are behind A's head, but the print has to go higher than that to take in B.
+  group =
+    arrange([(:bench, 0, :tall, :bare), (:floor, 1, :tall, :bare), (:floor, 0, :short, :bare)])
+  expect not group.shows(2) and crop.flaw(group, [0, 1]) is none
+  expect skin_seen(group, 2, 2, area_of(crop.around(group, [0, 1]))).is_empty()
 }
