@@ -114,14 +114,23 @@ test "so does each print of a family's own arrangement" {
   }
 }
 
-test "marks cover no face" (first: Entry, others: List<Entry>) {
-  group = arrange([first] + others)
-  var canvas = draw(group, 6, [])
-  before = count_faces(canvas)
+test "marks cover no part of a face, and nor does developing" (
+  first: Entry,
+  others: List<Entry>,
+  width: Width,
+) {
+  group = crowd([first] + others, width, 0)
+  before = draw(group, width, [])
+  var canvas = copy before
   mark_crop(edit canvas, crop.framed(group, [0]))
   for sitter in group.sitters { mark_face(edit canvas, sitter) }
 
-  expect count_faces(canvas) == before
+  canvas.develop()
+  expect count_faces(canvas) == count_faces(before)
+  for sitter in group.sitters {
+    face = face_area(sitter, width)
+    expect text_of(canvas.cut(face)) == text_of(before.cut(face))
+  }
 }
 
 test "a hidden stranger's forehead doesn't show in a print that counts" {

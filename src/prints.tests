@@ -1,5 +1,7 @@
-import ./fixtures { arrange }
+import ./faces { crowd, face_area, skin_seen }
+import ./fixtures { Entry, arrange }
 import ./puzzle
+import ./studio { Width }
 
 fn sheets_of(group: Arrangement, wanted: [Wish]) -> List<Text> {
   sheets(portrait.draw(group, 6, []), group, wanted).map(sheet => sheet.text())
@@ -21,4 +23,69 @@ test "a print as large as the portrait gets a sheet to itself" {
   expect pages.size == 2 and pages[0] == pages[1]
   expect pages[0].contains("✗ C is in it") and pages[0].count("•‿•") == 3
   expect pages[0].contains("▀".repeat(44))
+}
+
+// A Greek letter for each person, which is on no caption.
+fn letter_of(who: Size) -> Text { "{Char.of(u32(0x3B1 + who)) else panic("it's a letter")}" }
+
+// Returns the portrait with each person's letter written on all that can be seen of their face.
+fn lettered(group: Arrangement, width: Width) -> Picture {
+  var canvas = portrait.draw(group, width, [])
+  for who, sitter in group.sitters {
+    for (column, row) in skin_seen(group, width, who, face_area(sitter, width)) {
+      canvas.paint(column, row, letter_of(who), border)
+    }
+  }
+
+  canvas
+}
+
+// Returns whether the card says that the print counts.
+fn expect_honest_card(whole: Picture, group: Arrangement, order: Order) -> Bool {
+  [sheet] = sheets(whole, group, [:print(order)]) else panic("one print took two sheets")
+  card = sheet.text()
+  counts = card.contains("✓ counts")
+  expect counts == Wish.print(order).is_granted(group)
+  if not counts { return false }
+
+  for who, sitter in group.sitters {
+    whole_face = if sitter.person.height is :baby { 5 } else { 8 }
+    expect card.count(letter_of(who)) == if order.faces.has(who) { whole_face } else { 0 }
+  }
+
+  true
+}
+
+test "a print that counts has all of each face that was ordered, and no part of another" (
+  entries: List<Entry>,
+  width: Width,
+  outfit: u8,
+) {
+  set_time_limit(120s)
+  group = crowd(entries, width, outfit)
+  whole = lettered(group, width)
+  for a in 0..group.sitters.size {
+    for b in a..group.sitters.size {
+      _ = expect_honest_card(whole, group, Order {
+        title: "",
+        faces: if a == b { [a] } else { [a, b] },
+      })
+    }
+  }
+}
+
+test "so do the prints that each family orders" {
+  made = puzzle.generate(each(0..5), each(1..=6))
+  (answer, arrival) = (lettered(made.answer(), made.width), lettered(made.arrival, made.width))
+  for wish in made.wishes {
+    :print(order) = wish else continue
+    expect expect_honest_card(answer, made.answer(), order)
+    _ = expect_honest_card(arrival, made.arrival, order)
+  }
+}
+
+test "a print of someone's shoulders stops above the forehead in front of them" {
+  // The chin behind is one level above the head in front.
+  group = arrange([(:floor, 0, :tall, :bare), (:bench, 0, :tall, :bare)])
+  expect expect_honest_card(lettered(group, 1), group, Order { title: "", faces: [0] })
 }
