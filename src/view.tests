@@ -1,5 +1,9 @@
 // A Session runs the view with no terminal.
+import ./faces { text_of }
+import ./model { Model }
+import ./portrait
 import ./puzzle { Number }
+import ./search
 import ./studio { Place }
 import ./words
 
@@ -201,4 +205,161 @@ test "? shows how to play, and changes nothing" {
   expect before.contains("? help  q quit")
   expect player.press("?").contains("Every family can be given all that it wishes for.")
   expect player.press("lsy" + each("?", " ", escape)) == before
+}
+
+// Returns the text in these columns of one line of the screen.
+fn cells(screen: Str, line: Int, left: Int, count: Int) -> Text {
+  var text = ""
+  for glyph in screen.lines()[line].pad_end(80).char_list()[left..left + count] {
+    text.push_char(glyph)
+  }
+
+  text
+}
+
+// The plan, the portrait, the ticks and the tally all have to tell of the model's arrangement.
+fn expect_screen_of(model: Model, screen: Str, is_explaining_a_wish: Bool) {
+  (group, width, wanted) = (model.shown(), model.family.width, model.family.wishes)
+  left = 6 + (6 - width) * 7 / 2
+  for place in search.all_places(width) {
+    name = if group.who_is_at(place) is some(who) { words.name(group, who) } else { "·" }
+    written = cells(screen, 20 - Int(place.row), left + 7 * place.column, 7)
+    expect written.replace("«", "").replace("»", "").trim_chars(ascii_set(" []")) == name
+  }
+
+  // Marks go in the outer cells of a column, so those are left out.
+  drawn = text_of(portrait.draw(group, width, wanted))
+  for line in 0..portrait.rows {
+    for column in 0..width {
+      expect cells(screen, line, left + 7 * column + 1, 5) == cells(drawn, line, 7 * column + 2, 5)
+    }
+  }
+
+  granted = wanted.map(wish => wish.is_granted(group))
+  ticks = List.filled_by(17, line => cells(screen, 3 + line, 51, 1)).filter(tick => tick != " ")
+  expect ticks.map(tick => tick == "✓") == granted
+  expect cells(screen, 1, 51, 29).trim()
+    == "{granted.count(it => it)} of {wanted.size} wishes granted"
+  expect cells(screen, 20, 51, 29).trim() == "Family {model.number}, seed {model.seed}"
+
+  missing = granted.count(it => not it).with_noun("wish", "wishes")
+  expect screen.contains("leave {missing} ungranted") == (model.asking is some(:to_shoot))
+  expect screen.contains("Close the studio?") == (model.asking is some(:to_quit))
+  if model.is_shot and not model.shows_answer and not is_explaining_a_wish {
+    expect screen.contains("so far: {model.album.count(it => it)} of {model.album.size}.")
+    expect screen.contains("thanks you") == model.album.last()
+  }
+}
+
+table Stroke | keys: Str {
+  left       | "h"
+  right      | "l"
+  up         | "k"
+  down       | "j"
+  space      | " "
+  enter      | "\r"
+  esc        | "\x1b"
+  tab        | "\t"
+  undo       | "u"
+  shutter    | "s"
+  yes        | "y"
+  shoot      | "sy"
+  no_or_next | "n"
+  answer     | "a"
+  quit       | "q"
+}
+
+// Single keys would seldom finish a move, and never a puzzle, so some steps take several.
+type Step = press(Stroke) | lead(who: u8, to: Place) | move(who: u8, to: Place) | solve | see_prints
+type Steps = List<Step> where it.size <= 30
+type EarlyNumber = Int where 1 <= it <= 6
+
+type Duet { player: Player, model: Model }
+
+fn Duet.press(edit self, keys: Str) {
+  for key in keys.chars { @model.press(key) }
+
+  screen = @player.press(keys)
+  game = @player.game
+  expect @player.session.has_quit() == @model.has_quit
+  if @model.has_quit {
+    // The game is still there, so the test can go on with it.
+    (@player.session, @model.has_quit) = (ui.Session.new((80, 24)), false)
+    return
+  }
+
+  expect game.sitting.group.sitters.map(sitter => sitter.place) == @model.places
+  expect game.cursor == @model.cursor and game.leading_from == @model.picked
+  expect_screen_of(@model, screen, is_explaining_a_wish: game.selected is not none)
+}
+
+fn Duet.keys_to_lead(self, who: Int, to: Place) -> Text {
+  "{keys_to(@model.places[who % @model.places.size])} {keys_to(to)}"
+}
+
+fn Duet.see_prints(edit self) {
+  if @model.asking is not none { return }
+  var sheets = "", screen = @player.press("p")
+  while screen.contains(", sheet ") {
+    sheets.add(screen)
+    screen = @player.press("p")
+  }
+
+  group = @model.shown()
+  orders = @model.family.wishes.filter(wish => wish is :print(_))
+  expect sheets.count("✓") == orders.count(wish => wish.is_granted(group))
+  expect sheets.count("✓") + sheets.count("✗") == orders.size
+  expect sheets.contains("they had pictured") == @model.shows_answer
+  @press("")
+}
+
+fn expect_model_agrees(seed: Int, number: Number, steps: [Step]) {
+  var duet = Duet { player: Player.new(seed, number), model: Model.new(seed, number) }
+  for step in steps {
+    match step {
+      :press(stroke) => duet.press(stroke.keys)
+      :lead(who, to) => duet.press(duet.keys_to_lead(who, to))
+      :move(who, to) => duet.press(duet.keys_to_lead(who, to) + " ")
+      :solve => for who, sitter in copy duet.model.family.answer().sitters {
+        duet.press(duet.keys_to_lead(who, sitter.place) + " ")
+      }
+      :see_prints => duet.see_prints()
+    }
+  }
+}
+
+test "whatever is played, the screen agrees with a plain model" (
+  seed: u8,
+  number: EarlyNumber,
+  steps: Steps,
+) {
+  set_time_limit(120s)
+  expect_model_agrees(seed, number, steps)
+}
+
+test "so does a day with a perfect portrait, a near miss and a look at the answer" {
+  corner = Place { row: :step, column: 0 }
+  expect_model_agrees(1960, each(1, 2, 3, 4, 5, 6), [
+    :lead(0, corner),
+    :see_prints,
+    :press(:answer),
+    :press(:no_or_next),
+    :press(:esc),
+    :solve,
+    :move(0, corner),
+    :press(:undo),
+    :press(:shutter),
+    :press(:shoot),
+    :press(:undo),
+    :see_prints,
+    :press(:no_or_next),
+    :solve,
+    :lead(4, corner),
+    :press(:shoot),
+    :see_prints,
+    :press(:answer),
+    :see_prints,
+    :press(:no_or_next),
+    :press(:shoot),
+  ])
 }

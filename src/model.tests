@@ -1,0 +1,109 @@
+// A plain model of the game, written from README.md's keys and NOTES.md. It shares the making of
+// puzzles and the judging of wishes with the real one, but nothing about moves, undo or the score.
+import ./puzzle { Number, Puzzle }
+import ./studio { Arrangement, Column, Place, Row }
+
+pub type Asking = to_shoot | to_quit
+
+// Undo goes back to one of these.
+pub data Snapshot { places: List<Place>, cursor: Place }
+
+pub data Model {
+  seed: Int,
+  number: Number,
+  family: Puzzle,
+  // Where each person is.
+  places: List<Place>,
+  cursor: Place,
+  history: List<Snapshot> = [],
+  picked: Place? = none,
+  asking: Asking? = none,
+  is_shot: Bool = false,
+  shows_answer: Bool = false,
+  // Whether each portrait so far was perfect.
+  album: List<Bool> = [],
+  has_quit: Bool = false,
+}
+
+pub fn Model.new(seed: Int, number: Number) -> Model {
+  family = puzzle.generate(seed, number)
+  places = family.arrival.sitters.map(sitter => sitter.place)
+  Model { seed, number, cursor: places[0], places, family }
+}
+
+fn Model.places_if_placed(self) -> List<Place> {
+  from = @picked else return @places
+  @places.map(place => if place == from {
+    @cursor
+  } else if place == @cursor {
+    from
+  } else {
+    place
+  })
+}
+
+// What the player should see.
+pub fn Model.shown(self) -> Arrangement {
+  if @shows_answer { return @family.answer() }
+  var group = Arrangement.new()
+  for who, place in @places_if_placed() { group.add(@family.arrival.sitters[who].person, place) }
+
+  group
+}
+
+fn Model.is_perfect(self) -> Bool {
+  group = @shown()
+  @family.wishes.all(wish => wish.is_granted(group))
+}
+
+fn Model.place(edit self) {
+  from = @picked else return
+  if from != @cursor { @history.push(Snapshot { places: @places, cursor: from }) }
+  @places = @places_if_placed()
+  @picked = none
+}
+
+fn Model.shoot(edit self) {
+  @album.push(@is_perfect())
+  @is_shot = true
+}
+
+fn Model.step(edit self, right: Int, back: Int) {
+  @cursor = Place {
+    row: Row.all[(Int(@cursor.row) + back).clamp(0, 3)],
+    column: Column((@cursor.column + right).clamp(0, @family.width - 1)),
+  }
+}
+
+pub fn Model.press(edit self, key: Char) {
+  if @asking is some(question) {
+    if key is 'y' | 'n' | '\x1b' { @asking = none }
+    if key == 'y' {
+      if question is :to_shoot { @shoot() } else { @has_quit = true }
+    }
+
+    return
+  }
+
+  match key {
+    'h' => @step(-1, 0)
+    'l' => @step(1, 0)
+    'j' => @step(0, -1)
+    'k' => @step(0, 1)
+    ' ' | '\r' if @picked is not none => @place()
+    ' ' | '\r' if not @is_shot and @places.has(@cursor) => @picked = @cursor
+    'u' | '\x1b' if @picked is some(from) => (@cursor, @picked) = (from, none)
+    'u' if not @is_shot => if @history.pop() is some(before) {
+      (@places, @cursor) = (before.places, before.cursor)
+    }
+    's' if not @is_shot => {
+      @place()
+      if @is_perfect() { @shoot() } else { @asking = :to_shoot }
+    }
+    'a' if @is_shot => @shows_answer = not @shows_answer
+    'n' if @is_shot => self = Model { ..Model.new(@seed, @number + 1), album: @album }
+    'q' if not @is_shot and not @history.is_empty() => @asking = :to_quit
+    'q' => @has_quit = true
+    else => {}
+  }
+}
