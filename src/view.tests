@@ -293,8 +293,17 @@ fn Duet.press(edit self, keys: Str) {
   expect_screen_of(@model, screen, is_explaining_a_wish: game.selected is not none)
 }
 
+// The shortest way, since the screen is drawn again for every key.
+fn keys_between(from: Place, to: Place) -> Text {
+  (right, back) = (to.column - from.column, Int(to.row) - Int(from.row))
+  across = if right < 0 { "h" } else { "l" }
+  along = if back < 0 { "j" } else { "k" }
+  across.repeat(right.abs()) + along.repeat(back.abs())
+}
+
 fn Duet.keys_to_lead(self, who: Int, to: Place) -> Text {
-  "{keys_to(@model.places[who % @model.places.size])} {keys_to(to)}"
+  from = @model.places[who % @model.places.size]
+  "{keys_between(@model.cursor, from)} {keys_between(from, to)}"
 }
 
 fn Duet.see_prints(edit self) {
