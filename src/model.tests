@@ -17,6 +17,8 @@ pub data Model {
   cursor: Place,
   history: List<Snapshot> = [],
   picked: Place? = none,
+  // The position of the wish that's being looked at, or -1.
+  selected: Int = -1,
   asking: Asking? = none,
   is_shot: Bool = false,
   shows_answer: Bool = false,
@@ -65,7 +67,7 @@ fn Model.place(edit self) {
 
 fn Model.shoot(edit self) {
   @album.push(@is_perfect())
-  @is_shot = true
+  (@is_shot, @selected) = (true, -1)
 }
 
 fn Model.step(edit self, right: Int, back: Int) {
@@ -93,6 +95,8 @@ pub fn Model.press(edit self, key: Char) {
     ' ' | '\r' if @picked is not none => @place()
     ' ' | '\r' if not @is_shot and @places.has(@cursor) => @picked = @cursor
     'u' | '\x1b' if @picked is some(from) => (@cursor, @picked) = (from, none)
+    '\x1b' => @selected = -1
+    '\t' => @selected = if @selected + 1 < @family.wishes.size { @selected + 1 } else { -1 }
     'u' if not @is_shot => if @history.pop() is some(before) {
       (@places, @cursor) = (before.places, before.cursor)
     }

@@ -1,4 +1,6 @@
 // A Session runs the view with no terminal.
+import extra/tui { Frame }
+import ./crop
 import ./faces { text_of }
 import ./model { Model }
 import ./portrait
@@ -16,10 +18,12 @@ fn Player.new(seed: Int, number: Number) -> Player {
 }
 
 // Returns the text on the screen after these keys.
-fn Player.press(edit self, keys: Str) -> Text {
+fn Player.press(edit self, keys: Str) -> Text { @frame_after(keys).text() }
+
+fn Player.frame_after(edit self, keys: Str) -> Frame {
   @session.send_keys(keys, uses_alt: false)
   edit game = @game
-  @session.render((edit provider) => with ui.View = edit provider { show(edit game) }).text()
+  @session.render((edit provider) => with ui.View = edit provider { show(edit game) })
 }
 
 // Returns keys that reach this place from anywhere, by way of the front left corner.
@@ -217,10 +221,12 @@ fn cells(screen: Str, line: Int, left: Int, count: Int) -> Text {
   text
 }
 
-// The plan, the portrait, the ticks and the tally all have to tell of the model's arrangement.
-fn expect_screen_of(model: Model, screen: Str, is_explaining_a_wish: Bool) {
+fn studio_left(model: Model) -> Int { 6 + (6 - model.family.width) * 7 / 2 }
+
+// The plan, the portrait and the ticks all have to tell of the model's arrangement.
+fn expect_screen_of(model: Model, screen: Str) {
   (group, width, wanted) = (model.shown(), model.family.width, model.family.wishes)
-  left = 6 + (6 - width) * 7 / 2
+  left = studio_left(model)
   for place in search.all_places(width) {
     name = if group.who_is_at(place) is some(who) { words.name(group, who) } else { "·" }
     written = cells(screen, 20 - Int(place.row), left + 7 * place.column, 7)
@@ -241,13 +247,50 @@ fn expect_screen_of(model: Model, screen: Str, is_explaining_a_wish: Bool) {
   expect cells(screen, 1, 51, 29).trim()
     == "{granted.count(it => it)} of {wanted.size} wishes granted"
   expect cells(screen, 20, 51, 29).trim() == "Family {model.number}, seed {model.seed}"
+}
 
-  missing = granted.count(it => not it).with_noun("wish", "wishes")
-  expect screen.contains("leave {missing} ungranted") == (model.asking is some(:to_shoot))
-  expect screen.contains("Close the studio?") == (model.asking is some(:to_quit))
-  if model.is_shot and not model.shows_answer and not is_explaining_a_wish {
-    expect screen.contains("so far: {model.album.count(it => it)} of {model.album.size}.")
-    expect screen.contains("thanks you") == model.album.last()
+// The names in red are those of the hidden people. Whoever is being led is in yellow instead.
+fn expect_hidden_in_red(model: Model, frame: Frame) {
+  group = model.shown()
+  red = frame.runs()[17..21].flat_map(line => line.filter(run => run.style.color is :red))
+  for who, sitter in group.sitters {
+    is_led = model.picked is not none and sitter.place == model.cursor
+    is_red = red.any(run => run.text.trim_chars(ascii_set(" []")) == sitter.person.name)
+    expect is_red == (not group.shows(who) and not is_led)
+  }
+}
+
+// The two lines under the plan, and the mark around a selected print.
+fn expect_status_of(model: Model, screen: Str) {
+  (group, wanted) = (model.shown(), model.family.wishes)
+  missing = wanted.count(wish => not wish.is_granted(group))
+  (about, verdict) = (cells(screen, 21, 0, 80), cells(screen, 22, 0, 80))
+  if model.asking is some(:to_shoot) {
+    expect about.contains("leave {missing.with_noun("wish", "wishes")} ungranted")
+  } else if model.asking is some(:to_quit) {
+    expect verdict.trim() == "Close the studio?"
+  } else if wanted.get(model.selected) is some(wish) {
+    expect about.trim() == words.meaning(wish, group)
+    expect verdict.trim() == words.verdict(wish, group)
+  } else if model.shows_answer {
+    expect about.contains("how the family had pictured it")
+  } else if model.is_shot {
+    expect about.contains("thanks you") == (missing == 0)
+    expect verdict.contains("so far: {model.album.count(it => it)} of {model.album.size}.")
+  } else if missing == 0 and model.picked is none {
+    expect verdict.contains("Press s")
+  } else if group.who_is_at(model.cursor) is some(who) {
+    expect verdict.trim() == words.whether_seen(group, who)
+  } else {
+    expect about.contains("An empty place")
+  }
+
+  if wanted.get(model.selected) is some(:print(order)) {
+    // The pointers at the cursor's face are drawn over the corners.
+    area = portrait.area_of(crop.framed(group, order.faces))
+    left = studio_left(model) - portrait.margin
+    expect cells(screen, area.top, left + area.left, 1) is "┏" | "►"
+    expect cells(screen, area.bottom - 1, left + area.right - 1, 1) is "┛" | "◄"
   }
 }
 
@@ -279,7 +322,7 @@ type Duet { player: Player, model: Model }
 fn Duet.press(edit self, keys: Str) {
   for key in keys.chars { @model.press(key) }
 
-  screen = @player.press(keys)
+  frame = @player.frame_after(keys)
   game = @player.game
   expect @player.session.has_quit() == @model.has_quit
   if @model.has_quit {
@@ -290,7 +333,9 @@ fn Duet.press(edit self, keys: Str) {
 
   expect game.sitting.group.sitters.map(sitter => sitter.place) == @model.places
   expect game.cursor == @model.cursor and game.leading_from == @model.picked
-  expect_screen_of(@model, screen, is_explaining_a_wish: game.selected is not none)
+  expect_screen_of(@model, frame.text())
+  expect_status_of(@model, frame.text())
+  expect_hidden_in_red(@model, frame)
 }
 
 // The shortest way, since the screen is drawn again for every key.
@@ -371,4 +416,31 @@ test "so does a day with a perfect portrait, a near miss and a look at the answe
     :press(:no_or_next),
     :press(:shoot),
   ])
+}
+
+test "while a move is tried, each wish is explained for where everyone would be" {
+  var steps: List<Step> = [
+    :solve,
+    :lead(each(0, 2, 4), Place { row: each(:mat, :step), column: 0 }),
+  ]
+  steps.grow_by(13, :press(:tab))
+  expect_model_agrees(1960, 6, steps)
+}
+
+test "a move that would be perfect isn't called that until it's made" {
+  corner = Place { row: :step, column: 0 }
+  babys_place = puzzle.generate(1960, 1).answer().sitters[4].place
+  expect_model_agrees(1960, 1, [:solve, :move(4, corner), :lead(4, babys_place), :press(:space)])
+}
+
+fn is_in_color(frame: Frame) -> Bool {
+  frame.runs()
+    .any(line => line.any(run => run.style.background is :rgb(red, _, blue) and blue > red))
+}
+
+test "the photograph is developed, but the studio and the answer are in color" {
+  var player = Player.new(3, 1)
+  expect is_in_color(player.frame_after(""))
+  expect not is_in_color(player.frame_after("sy"))
+  expect is_in_color(player.frame_after("a"))
 }
