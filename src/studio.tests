@@ -1,4 +1,5 @@
 import ./fixtures { Entry, arrange }
+import ./people { Height }
 
 test "a tall headwrap hides a face that a bare head doesn't" {
   expect arrange([(:bench, 0, :middling, :bare), (:floor, 0, :middling, :bare)]).shows(1)
@@ -33,4 +34,12 @@ test "a second swap undoes the first" (entries: List<Entry>, a: Place, b: Place)
   group.swap(a, b)
   group.swap(a, b)
   expect group == arrange(entries)
+}
+
+// The proofs and the drawing both take these as given. A change to one also changes which family a
+// seed gives.
+test "how high each chin is, from the baby to the tallest" {
+  expect Row.all.map(
+    row => Height.all.map(height => arrange([(row, 0, height, :bare)]).sitters[0].chin())
+  ) == [[1, 1, 2, 2, 3], [4, 4, 5, 5, 6], [3, 5, 7, 8, 9], [6, 8, 10, 11, 12]]
 }

@@ -73,3 +73,10 @@ test "the rows and columns don't wrap around at the corners of the studio" {
   expect map_of(:behind(0, 1), (:step, 5)) == [".....O", "......", "......", "......"]
   expect map_of(:apart(0, 1), (:step, 5)) == ["xxxx.O", "xxxx..", "xxxxxx", "xxxxxx"]
 }
+
+test "a wish names everyone whom it's about" {
+  expect Wish.every_face.people().is_empty()
+  expect Wish.print(Order { title: "", faces: [3, 1, 2] }).people() == [3, 1, 2]
+  expect Wish.in_row([0, 1], :bench).people() == [0, 1]
+  expect each(Wish.beside(2, 5), :behind(2, 5), :apart(2, 5)).people() == [2, 5]
+}
