@@ -123,7 +123,6 @@ pub fn can_be_made_perfect(take visit: Sitting) -> Bool {
   if visit.is_shot { return true }
   answer = copy visit.puzzle.answer()
   for who, sitter in answer.sitters {
-    invariant not visit.is_shot and identical(visit.puzzle, old visit.puzzle)
     invariant every done in 0..who {
       visit.group.sitters[done].place == answer.sitters[done].place
     }
