@@ -36,7 +36,7 @@ pub type Puzzle {
   // It shows every face and grants every wish. The way that they arrive grants a third at most.
   claim @wishes.has(:every_face)
   claim @wishes.all(wish => wish.is_granted(@solution))
-  claim 3 * wishes.count_granted(@wishes, @arrival) <= @wishes.size
+  claim 3 * @wishes.count(wish => wish.is_granted(@arrival)) <= @wishes.size
 
 // This is the only way for another module to read the solution. main.stet says which may call it.
 pub fn Puzzle.answer(self) -> read Arrangement { @solution }
