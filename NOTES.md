@@ -3,7 +3,8 @@
 ## Open questions about the spec
 - Does a hidden face spoil someone else's print? "Never counts" is taken both ways: a hidden face
   can't fill an order, and it isn't a stranger in another one. A perfect portrait shows every face,
-  so this only changes the score of one that's already flawed.
+  so this only changes the score of one that's already flawed. To keep a hidden forehead out of a
+  print that counts, only hair or headwear is drawn where it would rise above the person in front.
 - Is a face that's partly covered hidden? Yes. Anything in front that passes the chin hides it.
 - Is part of a face "another face" in a print? Yes, even just the forehead or the chin.
 
@@ -12,10 +13,13 @@
 2. A small print counts exactly when one rectangle holds all the faces that were asked for, and no
    others.
 3. A face that's hidden by someone in front never counts.
-4. Moving people never loses anyone, and never puts two people in one place.
-5. There's film for one shot. Once it's taken, nothing changes the picture or its score.
+4. A move exchanges whoever is in two places, and undo reverses it. Moving people never loses
+   anyone, never puts two people in one place, and never takes anyone outside the family's columns.
+5. There's film for one shot, which takes what's on the screen. It counts once, and as perfect
+   exactly when every wish is granted. Once it's taken, nothing changes the picture or its score.
 6. The drawing never lies: I can see a face exactly when the game says that it shows, and a print
    that counts shows just the faces that were ordered.
+7. A family stays, and its answer is a secret, until its shot is taken.
 
 ## Other rules that a player would notice
 - The rows from the camera back are the mat, the bench, the floor and the step. Anyone may be put in
