@@ -38,13 +38,14 @@ pub type Puzzle {
   claim @wishes.all(wish => wish.is_granted(@solution))
   claim 3 * @wishes.count(wish => wish.is_granted(@arrival)) <= @wishes.size
 
+  // So there's always something for the player to do.
+  claim not @wishes.all(wish => wish.is_granted(@arrival))
+
 // This is the only way for another module to read the solution. main.stet says which may call it.
 pub fn Puzzle.answer(self) -> read Arrangement { @solution }
 
 // The same seed and number always give the same puzzle.
 pub fn generate(seed: Int, number: Number) -> Puzzle {
-  claim not result.wishes.all(wish => wish.is_granted(result.arrival))
-
   var rng = random.stream(seed, number)
   loop {
     draft = propose(edit rng, difficulty(number)) else continue
