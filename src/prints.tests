@@ -89,3 +89,10 @@ test "a print of someone's shoulders stops above the forehead in front of them" 
   group = arrange([(:floor, 0, :tall, :bare), (:bench, 0, :tall, :bare)])
   expect expect_honest_card(lettered(group, 1), group, Order { title: "", faces: [0] })
 }
+
+test "a print that's refused for the baby's face has some of that face in it" {
+  // The cut passes above the baby's eyes.
+  group = arrange([(:mat, 0, :short, :bare), (:mat, 1, :baby, :bare), (:mat, 2, :short, :bare)])
+  card = sheets(lettered(group, 3), group, [:print(Order { title: "", faces: [0, 2] })])[0].text()
+  expect card.contains("✗ B is in it") and card.contains(letter_of(1))
+}
