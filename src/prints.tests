@@ -40,10 +40,49 @@ fn lettered(group: Arrangement, width: Width) -> Picture {
   canvas
 }
 
+// Returns the column and row of each cell on a lettered card that has some of this person's face.
+fn cells_of(card: Str, who: Size) -> List<(Int, Int)> {
+  letter = letter_of(who).char_list()[0]
+  var cells = List<(Int, Int)>()
+  for row, line in card.lines() {
+    for column, glyph in line.char_list() {
+      if glyph == letter { cells.push((column, row)) }
+    }
+  }
+
+  cells
+}
+
+// Returns each caption that a player could give a lettered card by looking at it.
+fn fair_captions(card: Str, group: Arrangement, faces: [Size]) -> List<Text> {
+  missing = faces.filter(who => cells_of(card, who).is_empty())
+  if not missing.is_empty() {
+    return missing.map(who => "✗ {words.name(group, who)} is hidden")
+  }
+
+  // A face is in the smallest rectangle around the ordered ones if they reach it from every side.
+  ordered = faces.flat_map(who => cells_of(card, who))
+  var captions = List<Text>()
+  for who in 0..group.sitters.size {
+    is_inside = cells_of(card, who).any(((column, row)) => {
+      ordered.any(cell => cell.0 <= column)
+        and ordered.any(cell => cell.0 >= column)
+        and ordered.any(cell => cell.1 <= row)
+        and ordered.any(cell => cell.1 >= row)
+    })
+
+    if is_inside and not faces.has(who) { captions.push("✗ {words.name(group, who)} is in it") }
+  }
+
+  if captions.is_empty() { ["✓ counts"] } else { captions }
+}
+
 // Returns whether the card says that the print counts.
 fn expect_honest_card(whole: Picture, group: Arrangement, order: Order) -> Bool {
   [sheet] = sheets(whole, group, [:print(order)]) else panic("one print took two sheets")
   card = sheet.text()
+  expect fair_captions(card, group, order.faces).has(card.lines()[1].trim())
+
   counts = card.contains("✓ counts")
   expect counts == Wish.print(order).is_granted(group)
   if not counts { return false }
@@ -56,7 +95,7 @@ fn expect_honest_card(whole: Picture, group: Arrangement, order: Order) -> Bool 
   true
 }
 
-test "a print that counts has all of each face that was ordered, and no part of another" (
+test "a print is judged as it looks, and one that counts has whole faces and no stranger's" (
   entries: List<Entry>,
   width: Width,
   outfit: u8,
@@ -74,7 +113,7 @@ test "a print that counts has all of each face that was ordered, and no part of 
   }
 }
 
-test "so do the prints that each family orders" {
+test "the same goes for the prints that each family orders" {
   made = puzzle.generate(each(0..5), each(1..=6))
   (answer, arrival) = (lettered(made.answer(), made.width), lettered(made.arrival, made.width))
   for wish in made.wishes {
