@@ -56,13 +56,9 @@ pub fn draw(
   // there, since a forehead would be a stranger's in a print that counts.
   face = if is_hidden { brow } else { skin }
 
-  if person.height is :baby {
-    canvas.paint(left, chin_row - 1, " ▗▄▄▄▖ ", brow)
-  } else {
-    canvas.paint(left, chin_row - 1, " ▐   ▌ ", brow)
-    canvas.fill(left + 2, chin_row - 1, "▀▀▀", brow, face)
-  }
-
+  // Every face takes up both of its levels, though a baby's head is rounder.
+  canvas.paint(left, chin_row - 1, if person.height is :baby { " ▗   ▖ " } else { " ▐   ▌ " }, brow)
+  canvas.fill(left + 2, chin_row - 1, "▀▀▀", brow, face)
   canvas.paint(left, chin_row, " ▐   ▌ ", face)
   canvas.fill(left + 2, chin_row, if is_content { "•‿•" } else { "•-•" }, features, face)
 

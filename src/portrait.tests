@@ -44,11 +44,11 @@ test "a face is drawn just where the rules measure it, in every place of every s
       expect area_of(crop.around(group, [0]))
         == Area { ..face, left: face.left - 1, right: face.right + 1 }
 
-      // All of the skin above the neck is in that area. A baby's hair comes down to its eyes.
+      // All of the skin above the neck is in that area.
       above_neck = Area { left: 0, right: left_of(width) + margin, top: 0, bottom: face.bottom }
       seen = skin_seen(group, width, 0, above_neck)
       expect seen == skin_seen(group, width, 0, face)
-      expect seen.size == if height is :baby { 5 } else { 8 }
+      expect seen.size == 8
     }
   }
 }

@@ -25,6 +25,9 @@ test "a print as large as the portrait gets a sheet to itself" {
   expect pages[0].contains("▀".repeat(44))
 }
 
+// Three of forehead, and five from cheek to cheek.
+const cells_in_face = 8
+
 // A Greek letter for each person, which is on no caption.
 fn letter_of(who: Size) -> Text { "{Char.of(u32(0x3B1 + who)) else panic("it's a letter")}" }
 
@@ -87,9 +90,8 @@ fn expect_honest_card(whole: Picture, group: Arrangement, order: Order) -> Bool 
   expect counts == Wish.print(order).is_granted(group)
   if not counts { return false }
 
-  for who, sitter in group.sitters {
-    whole_face = if sitter.person.height is :baby { 5 } else { 8 }
-    expect card.count(letter_of(who)) == if order.faces.has(who) { whole_face } else { 0 }
+  for who in 0..group.sitters.size {
+    expect card.count(letter_of(who)) == if order.faces.has(who) { cells_in_face } else { 0 }
   }
 
   true
