@@ -140,3 +140,10 @@ test "a hidden stranger's forehead doesn't show in a print that counts" {
   expect not group.shows(2) and crop.flaw(group, [0, 1]) is none
   expect skin_seen(group, 2, 2, area_of(crop.around(group, [0, 1]))).is_empty()
 }
+
+test "nor does it where the terminal has no colors" {
+  group =
+    arrange([(:bench, 0, :tall, :bare), (:floor, 1, :tall, :bare), (:floor, 0, :short, :bare)])
+  print = draw(group, 2, []).cut(area_of(crop.around(group, [0, 1])))
+  expect text_of(print).count("▐▀▀▀▌") == 2
+}
