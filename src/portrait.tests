@@ -6,7 +6,24 @@ import ./search
 
 fn count_faces(canvas: Picture) -> Int { text_of(canvas).count("•‿•") }
 
+// Without colors a face is only its glyphs, so each of its lines has to be in the picture once for
+// every face like it that shows, and nowhere else.
+fn expect_honest_without_colors(group: Arrangement, width: Width) {
+  var shown = Map<Text, Int>()
+  for who, sitter in group.sitters {
+    face = draw(alone(sitter), width, []).cut(face_area(sitter, width))
+    for line in text_of(face).lines() {
+      shown.get_or_insert(line, 0) += if group.shows(who) { 1 } else { 0 }
+    }
+  }
+
+  text = text_of(draw(group, width, []))
+  for line, count in shown { expect text.count(line) == count }
+}
+
 fn expect_honest(group: Arrangement, width: Width) {
+  expect_honest_without_colors(group, width)
+
   whole = draw(group, width, [])
   for who, sitter in group.sitters {
     face = face_area(sitter, width)
