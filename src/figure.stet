@@ -52,15 +52,16 @@ pub fn draw(
     :scarf | :headwrap => dress.print
   }
 
+  // Every face takes up both of its levels, though a baby's head is rounder.
+  outline = if person.height is :baby { " ▗███▖ " } else { " ▐███▌ " }
+  canvas.paint(left, chin_row - 1, outline, brow)
+
   // A hidden person's head may still rise above the one in front. Only their hair or headwear shows
   // there, since a forehead would be a stranger's in a print that counts.
-  face = if is_hidden { brow } else { skin }
+  if not is_hidden { canvas.fill(left + 2, chin_row - 1, "▀▀▀", brow, skin) }
 
-  // Every face takes up both of its levels, though a baby's head is rounder.
-  canvas.paint(left, chin_row - 1, if person.height is :baby { " ▗   ▖ " } else { " ▐   ▌ " }, brow)
-  canvas.fill(left + 2, chin_row - 1, "▀▀▀", brow, face)
-  canvas.paint(left, chin_row, " ▐   ▌ ", face)
-  canvas.fill(left + 2, chin_row, if is_content { "•‿•" } else { "•-•" }, features, face)
+  canvas.paint(left, chin_row, " ▐   ▌ ", skin)
+  canvas.fill(left + 2, chin_row, if is_content { "•‿•" } else { "•-•" }, features, skin)
 
   match person.headwear {
     :bare => {}
