@@ -115,6 +115,11 @@ test "Tab explains each wish in turn, and none of the words are cut off" {
   expect player.press("\t").contains(", the grandmother: ")
 }
 
+test "a long seed is shown in full" {
+  var player = Player.new(1736423040123456789, 1)
+  expect player.press("").contains("seed 1736423040123456789")
+}
+
 test "Shift-Tab goes to the last wish, and Esc to none" {
   var player = Player.new(1, 1)
   _ = player.press("\x1b[Z")
