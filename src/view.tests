@@ -120,6 +120,38 @@ test "a long seed is shown in full" {
   expect player.press("").contains("seed 1736423040123456789")
 }
 
+// Whether the text is on the screen, and isn't just the start of a longer word or number.
+fn has_whole(screen: Str, text: Str) -> Bool {
+  screen.replace(",", " ").replace("\n", " ").contains(text.replace(",", " ") + " ")
+}
+
+fn expect_nothing_cut_off(seed: Int, number: Number) {
+  var player = Player.new(seed, number)
+  screen = player.press("")
+  (family, group) = (player.game.sitting.puzzle, player.game.sitting.group)
+  expect has_whole(screen, "The {family.surname} family")
+  expect has_whole(screen, "of {family.wishes.size} wishes granted")
+  expect has_whole(screen, "Family {number}") and has_whole(screen, "seed {seed}")
+  for wish in family.wishes {
+    expect has_whole(screen, words.summary(wish, group))
+    if wish is :print(order) {
+      expect has_whole(screen, words.names(group, order.faces, " "))
+    }
+  }
+}
+
+test "nothing in the list of wishes is cut off, for any seed and family" (
+  seed: Int,
+  number: Number,
+) {
+  expect_nothing_cut_off(seed, number)
+}
+
+test "nor for a seed or a family's number of any length" {
+  expect_nothing_cut_off(each(Int.min_value(), Int.max_value()), each(1, Int.max_value()))
+  for digits in 1..=18 { expect_nothing_cut_off(Int(10).pow(digits) - 1, 1) }
+}
+
 test "Shift-Tab goes to the last wish, and Esc to none" {
   var player = Player.new(1, 1)
   _ = player.press("\x1b[Z")
