@@ -44,6 +44,16 @@ pub fn draw(game: App, group: Arrangement) -> Frame {
     }
   }
 
-  frame.put(0, rows - 1, "Family {game.number}, seed {game.seed}", Style { dim: true })
+  draw_seed(edit frame, game)
   frame
+}
+
+// What it takes to meet this family again. A long seed has the last line to itself, and the only
+// other one that's always free is above the wishes.
+fn draw_seed(edit frame: Frame, game: App) {
+  (family, seed) = ("Family {game.number}", "seed {game.seed}")
+  both = "{family}, {seed}"
+  if both.size <= columns { return frame.put(0, rows - 1, both, Style { dim: true }) }
+  frame.put(0, 2, family, Style { dim: true })
+  frame.put(0, rows - 1, seed, Style { dim: true })
 }
