@@ -91,6 +91,15 @@ pub fn flaw(group: Arrangement, faces: [Size]) -> Flaw? {
     every crop: Crop { not fills_order(group, faces, crop) }
   }
 
+  // Whoever is blamed is at fault: an ordered face that's hidden, or another that shows and that no
+  // rectangle around the ordered ones can leave out.
+  claim if result is some(:hidden(who)) { faces.has(who) and not group.shows(who) }
+  claim if result is some(:stranger(who)) {
+    who < group.sitters.size and not faces.has(who) and group.shows(who) and every crop: Crop {
+      if faces.all(face => crop.holds(group.sitters[face])) { crop.touches(group.sitters[who]) }
+    }
+  }
+
   if faces.first_where(who => not group.shows(who)) is some(who) { return :hidden(who) }
 
   // Any rectangle that holds the faces holds the smallest one, so there's no other to try.

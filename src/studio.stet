@@ -36,6 +36,13 @@ pub fn Sitter.hides(self, other: Sitter) -> Bool {
     and @top() > other.chin()
 }
 
+// In the same column and nearer the camera, with a head or headwear that passes the other's chin.
+pub spec fn Sitter.is_in_the_way_of(self, other: Sitter) -> Bool {
+  @place.column == other.place.column
+    and Int(@place.row) < Int(other.place.row)
+    and @chin() + face_height + @person.headwear.rise > other.chin()
+}
+
 // A whole family in the studio. A person is known by their position in `sitters`, which stays the
 // same wherever they go.
 pub type Arrangement { pub readonly sitters: List<Sitter> = [] }
@@ -74,6 +81,9 @@ pub fn Arrangement.add(edit self, take person: Person, place: Place) {
 }
 
 pub fn Arrangement.who_is_at(self, place: Place) -> Size? {
+  claim every who, sitter in @sitters { (result == who) == (sitter.place == place) }
+  claim if result is some(who) { who < @sitters.size }
+
   @sitters.find_where(sitter => sitter.place == place)
 }
 
@@ -88,16 +98,19 @@ pub fn Arrangement.swap(edit self, a: Place, b: Place) {
 
 // Returns someone who hides this person's face, or none if it shows.
 pub fn Arrangement.hider_of(self, who: Size) -> Size? {
+  // The player is told whom to move, so it has to be someone who is really in the way.
+  claim if result is some(hider) {
+    hider < @sitters.size and @sitters[hider].is_in_the_way_of(@sitters[who])
+  } else {
+    every other in @sitters { not other.is_in_the_way_of(@sitters[who]) }
+  }
+
   @sitters.find_where(other => other.hides(@sitters[who]))
 }
 
 pub fn Arrangement.shows(self, who: Size) -> Bool {
   // A face shows exactly when nobody in front of it, in any row, reaches past its chin.
-  claim result == every other in @sitters {
-    other.place.column != @sitters[who].place.column
-      or Int(other.place.row) >= Int(@sitters[who].place.row)
-      or other.chin() + face_height + other.person.headwear.rise <= @sitters[who].chin()
-  }
+  claim result == every other in @sitters { not other.is_in_the_way_of(@sitters[who]) }
 
   @hider_of(who) is none
 }
