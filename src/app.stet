@@ -190,12 +190,10 @@ pub fn App.reach_for_shutter(edit self) {
   }
 
   claim if not old @sitting.is_shot { @sitting.group == (old self).preview() }
-  claim if not old @sitting.is_shot {
-    if @sitting.grants_every_wish() {
-      @sitting.is_shot
-    } else {
-      not @sitting.is_shot and @question == :shoot
-    }
+  claim if old @sitting.is_shot or @sitting.grants_every_wish() {
+    @sitting.is_shot and @question == old @question
+  } else {
+    not @sitting.is_shot and @question == :shoot
   }
 
   if @sitting.is_shot { return }
@@ -204,7 +202,7 @@ pub fn App.reach_for_shutter(edit self) {
 }
 
 pub fn App.shoot(edit self) {
-  claim @sitting.is_shot
+  claim @sitting.is_shot and @question == old @question
   claim if not old @sitting.is_shot { @sitting.group == (old self).preview() }
 
   if @sitting.is_shot { return }

@@ -15,6 +15,9 @@ const directions = [
 
 // This runs again after every key, so change the state only inside a handler.
 pub fn show(edit game: App) {
+  // App's claims are about its methods, so a key that began a new game would get around them.
+  claim never uses App.new except [App.call_next_family]
+
   ui.with_size((columns, rows) => {
     // Nothing is played blind, since a shot can't be taken back.
     if columns < page.columns or rows < page.rows {
