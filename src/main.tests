@@ -19,6 +19,13 @@ test "q quits, and the terminal is put back" {
   expect Stdout.out.contains("bench")
 }
 
+test "a key that comes right after Esc isn't lost" {
+  run_as_written()
+  Stdin.after(1s, "\x1bq")
+  Stdin.after(2s, "\x03")
+  expect main() == 0
+}
+
 test "Ctrl-C isn't a success" {
   run_as_written()
   Stdin.after(1s, "\x03")

@@ -1,9 +1,10 @@
 // A Session runs the view with no terminal.
 import extra/tui { Frame }
 import ./crop
-import ./faces { text_of }
+import ./faces { face_area, text_of }
 import ./model { Model }
 import ./portrait
+import ./prints
 import ./puzzle { Number }
 import ./search
 import ./studio { Place }
@@ -160,6 +161,16 @@ test "Shift-Tab goes to the last wish, and Esc to none" {
   expect player.game.selected is none
 }
 
+test "Shift-Tab goes back through the wishes that Tab went through" {
+  var player = Player.new(1, each(1, 6)), screens = List<Text>()
+  for _ in 0..=player.game.sitting.puzzle.wishes.size {
+    screens.push(player.press(""))
+    _ = player.press("\t")
+  }
+
+  for _, screen in reverse screens { expect player.press("\x1b[Z") == screen }
+}
+
 test "selecting a print marks its crop on the portrait" {
   var player = Player.new(1, 1)
   expect not player.press("\t").contains("┗")
@@ -211,9 +222,10 @@ test "the answer and the next family both wait for the shot" {
   expect player.press("a") == photo and player.game.perfect_shots == 0
 }
 
-test "q asks first if moves would be lost" {
+test "q asks first if moves would be lost, in the studio, the prints or the help" {
   var player = Player.new(3, 2)
-  expect player.press(" {keys_to(player.place_of(1))} q").contains("Close the studio?")
+  _ = player.press(" {keys_to(player.place_of(1))} " + each("", "p", "?"))
+  expect player.press("q").contains("Close the studio?")
   _ = player.press("n")
   expect not player.session.has_quit()
   _ = player.press("qy")
@@ -317,6 +329,7 @@ fn expect_status_of(model: Model, screen: Str) {
   } else if missing == 0 and model.picked is none {
     expect verdict.contains("Press s")
   } else if group.who_is_at(model.cursor) is some(who) {
+    expect about.trim() == words.introduction(group, who)
     expect verdict.trim() == words.whether_seen(group, who)
   } else {
     expect about.contains("An empty place")
@@ -328,6 +341,19 @@ fn expect_status_of(model: Model, screen: Str) {
     left = studio_left(model) - portrait.margin
     expect cells(screen, area.top, left + area.left, 1) is "┏" | "►"
     expect cells(screen, area.bottom - 1, left + area.right - 1, 1) is "┛" | "◄"
+  }
+}
+
+// Until the shot, the pointers are on each side of the face of whoever is at the cursor.
+fn expect_pointers_of(model: Model, screen: Str) {
+  group = model.shown()
+  if not model.is_shot and group.who_is_at(model.cursor) is some(who) {
+    face = face_area(group.sitters[who], model.family.width)
+    left = studio_left(model) - portrait.margin
+    expect cells(screen, face.bottom - 1, left + face.left - 1, 1) == "►"
+    expect cells(screen, face.bottom - 1, left + face.right, 1) == "◄"
+  } else {
+    expect not screen.contains("►")
   }
 }
 
@@ -372,6 +398,7 @@ fn Duet.press(edit self, keys: Str) {
   expect game.cursor == @model.cursor and game.leading_from == @model.picked
   expect_screen_of(@model, frame.text())
   expect_status_of(@model, frame.text())
+  expect_pointers_of(@model, frame.text())
   expect_hidden_in_red(@model, frame)
 }
 
@@ -390,14 +417,16 @@ fn Duet.keys_to_lead(self, who: Int, to: Place) -> Text {
 
 fn Duet.see_prints(edit self) {
   if @model.asking is not none { return }
-  var sheets = "", screen = @player.press("p")
-  while screen.contains(", sheet ") {
-    sheets.add(screen)
+  (group, wanted) = (@model.shown(), @model.family.wishes)
+  var sheets = ""
+  for sheet in prints.sheets(portrait.draw(group, @model.family.width, wanted), group, wanted) {
     screen = @player.press("p")
+    expect screen.contains(sheet.text())
+    sheets.add(screen)
   }
 
-  group = @model.shown()
-  orders = @model.family.wishes.filter(wish => wish is :print(_))
+  _ = @player.press("p")
+  orders = wanted.filter(wish => wish is :print(_))
   expect sheets.count("✓") == orders.count(wish => wish.is_granted(group))
   expect sheets.count("✓") + sheets.count("✗") == orders.size
   expect sheets.contains("they had pictured") == @model.shows_answer
