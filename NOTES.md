@@ -6,7 +6,13 @@
   so this only changes the score of one that's already flawed. To keep a hidden forehead out of a
   print that counts, only hair or headwear is drawn where it would rise above the person in front.
 - Is a face that's partly covered hidden? Yes. Anything in front that passes the chin hides it.
-- Is part of a face "another face" in a print? Yes, even just the forehead or the chin.
+- Is part of a face "another face" in a print? Yes, even just the forehead or the chin, and a
+  baby's face is as tall as anyone's.
+- Should q ask before it throws moves away in a window smaller than 80 by 24? It doesn't: the game
+  waits there, says that q quits, and takes no other key. It could take y and n too.
+- Should two prints have the same title? About one large family in fifteen orders two of "The
+  newlyweds". The list of wishes names each couple, but the cut prints have only their order to
+  tell them apart. They could be titled by name, as households are.
 
 ## Rules that must always hold
 1. Every family that arrives can be given all that it wishes for, in one arrangement.
@@ -17,8 +23,9 @@
    anyone, never puts two people in one place, and never takes anyone outside the family's columns.
 5. There's film for one shot, which takes what's on the screen. It counts once, and as perfect
    exactly when every wish is granted. Once it's taken, nothing changes the picture or its score.
-6. The drawing never lies: I can see a face exactly when the game says that it shows, and a print
-   that counts shows just the faces that were ordered.
+6. The drawing never lies, with or without colors: I can see a face exactly when the game says that
+   it shows. A print that counts shows just the faces that were ordered, and one that's refused
+   shows why.
 7. A family stays, and its answer is a secret, until its shot is taken.
 
 ## Other rules that a player would notice
@@ -35,4 +42,3 @@
 - The game asks before a shot that leaves a wish ungranted, and before q throws moves away.
 - People smile when every wish that names them is granted.
 - Families keep coming until the player quits. Nothing is saved.
-- In a window smaller than 80 by 24, the game waits, and q quits without asking.
