@@ -1,3 +1,5 @@
+import codec
+import sha256
 import ./fixtures { arrange }
 
 type EarlyNumber = Int where 1 <= it <= 7
@@ -76,4 +78,25 @@ test "a draft is approved, but not with any one thing wrong" {
     ..fair,
     wanted: fair.wanted + [:apart(0, 1), :beside(1, 0), :beside(0, 1)],
   }) is none
+}
+
+// A hash of the people, places, wishes and answers of this many seeds. It leaves out the titles.
+fn fingerprint(seeds: Int) -> Text {
+  var text = ""
+  for seed in 0..seeds {
+    for number in 1..=7 {
+      made = generate(seed, number)
+      text.add("{made.surname} {made.width} {made.arrival.sitters} {made.solution.sitters}")
+      for wish in made.wishes {
+        text.add(if wish is :print(order) { "{order.faces}" } else { "{wish}" })
+      }
+    }
+  }
+
+  codec.hex(sha256.sha256(text))
+}
+
+// Players note seeds down, so a change that fails this takes their families away.
+test "each seed brings the family that it always has" {
+  expect fingerprint(20) == "0ccade2d5422a3838d8b5777028bb0dc7040f2ef97deb3e5846c27829eff8d64"
 }
