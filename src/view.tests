@@ -27,6 +27,12 @@ fn Player.frame_after(edit self, keys: Str) -> Frame {
   @session.render((edit provider) => with ui.View = edit provider { show(edit game) })
 }
 
+// Returns the text on the screen once the window has this size.
+fn Player.resize(edit self, columns: Int, rows: Int) -> Text {
+  @session.resize((columns, rows))
+  @press("")
+}
+
 // Returns keys that reach this place from anywhere, by way of the front left corner.
 fn keys_to(place: Place) -> Text {
   "hhhhhjjj" + "l".repeat(place.column) + "k".repeat(Int(place.row))
@@ -75,6 +81,60 @@ test "a window that's too small says so, and takes no key but q" {
   expect player.press("l ks").contains("at least 80 by 24") and player.game == App.new(1, 1)
   _ = player.press("q")
   expect player.session.has_quit()
+}
+
+// Assa and Karim have changed places.
+fn Player.after_one_move() -> Player {
+  var player = Player.new(1960, 6)
+  _ = player.press(" l ")
+  player
+}
+
+// However its lines are wrapped.
+fn has_whole_quit_question(screen: Str) -> Bool {
+  text = screen.replace("\n", " ").words().list().join(" ")
+  text.contains("This portrait hasn't been taken, and your moves won't be kept. Close the studio?")
+    and text.contains("y yes n no")
+}
+
+test "q asks in a small window too, and n or Esc goes back to waiting" {
+  var player = Player.after_one_move()
+  before = player.press("")
+  _ = player.resize(70, 20)
+  screen = player.press("q")
+  expect not player.session.has_quit() and has_whole_quit_question(screen)
+  expect player.press(each("n", escape)).contains("Make the window at least 80 by 24")
+  expect player.resize(80, 24) == before and before.contains("Karim  [Assa]")
+  expect player.press("u").contains("[Assa]  Karim")
+}
+
+test "the question stays through a resize, and can be read and answered at 20 by 6" {
+  var player = Player.after_one_move()
+  _ = player.press("q")
+  expect has_whole_quit_question(player.resize(20, 6))
+  _ = player.press("y")
+  expect player.session.has_quit()
+}
+
+test "the shutter's question waits for the window to grow" {
+  var player = Player.new(1960, 6)
+  _ = player.press("s")
+  _ = player.resize(70, 20)
+  _ = player.press(each("y", "n", escape))
+  expect player.resize(80, 24).contains("Take the picture?") and not player.game.sitting.is_shot
+  _ = player.resize(70, 20)
+  _ = player.press("q")
+  expect player.session.has_quit()
+}
+
+test "unless q puts its own in its place" {
+  var player = Player.after_one_move()
+  before = player.press("")
+  _ = player.press("s")
+  _ = player.resize(70, 20)
+  _ = player.press("qn")
+  expect not player.session.has_quit()
+  expect player.resize(80, 24) == before and not player.game.sitting.is_shot
 }
 
 test "a screen of any size can be drawn" (columns: u8, rows: u8) {
