@@ -77,6 +77,12 @@ fn Model.step(edit self, right: Int, back: Int) {
   }
 }
 
+// Only q works there, and the answers to its question.
+pub fn Model.press_in_small_window(edit self, key: Char) {
+  if key == 'q' { @asking = none }
+  if key == 'q' or @asking == :to_quit { @press(key) }
+}
+
 pub fn Model.press(edit self, key: Char) {
   if @asking is some(question) {
     if key is 'y' | 'n' | '\x1b' { @asking = none }

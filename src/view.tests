@@ -435,8 +435,21 @@ table Stroke | keys: Str {
   quit       | "q"
 }
 
+// A window that's too small for the game, though not for a question.
+data SmallWindow { columns: Columns, rows: Rows } where columns < 80 or rows < 24
+type Columns = Int where 20 <= it <= 100
+type Rows = Int where 6 <= it <= 30
+type FewStrokes = List<Stroke> where it.size <= 4
+
 // Single keys would seldom finish a move, and never a puzzle, so some steps take several.
-type Step = press(Stroke) | lead(who: u8, to: Place) | move(who: u8, to: Place) | solve | see_prints
+type Step =
+  | press(Stroke)
+  | lead(who: u8, to: Place)
+  | move(who: u8, to: Place)
+  | solve
+  | see_prints
+  | shrink_and_press(SmallWindow, FewStrokes)
+
 type Steps = List<Step> where it.size <= 30
 type EarlyNumber = Int where 1 <= it <= 6
 
@@ -460,6 +473,29 @@ fn Duet.press(edit self, keys: Str) {
   expect_status_of(@model, frame.text())
   expect_pointers_of(@model, frame.text())
   expect_hidden_in_red(@model, frame)
+}
+
+// The window grows again afterward.
+fn Duet.shrink_and_press(edit self, window: SmallWindow, strokes: [Stroke]) {
+  var screen = @player.resize(window.columns, window.rows)
+  for stroke in strokes {
+    expect_small_screen_of(@model, screen)
+    for key in stroke.keys.chars { @model.press_in_small_window(key) }
+
+    screen = @player.press(stroke.keys)
+    if @model.has_quit { return @press("") }
+    expect not @player.session.has_quit()
+  }
+
+  expect_small_screen_of(@model, screen)
+  @player.session.resize((80, 24))
+  @press("")
+}
+
+fn expect_small_screen_of(model: Model, screen: Str) {
+  expect has_whole_quit_question(screen) == (model.asking == :to_quit)
+  expect screen.contains("Make the window") == (model.asking != :to_quit)
+  expect not screen.contains("picture?")
 }
 
 // The shortest way, since the screen is drawn again for every key.
@@ -504,6 +540,7 @@ fn expect_model_agrees(seed: Int, number: Number, steps: [Step]) {
         duet.press(duet.keys_to_lead(who, sitter.place) + " ")
       }
       :see_prints => duet.see_prints()
+      :shrink_and_press(window, strokes) => duet.shrink_and_press(window, strokes)
     }
   }
 }
@@ -557,6 +594,52 @@ test "a move that would be perfect isn't called that until it's made" {
   corner = Place { row: :step, column: 0 }
   babys_place = puzzle.generate(1960, 1).answer().sitters[4].place
   expect_model_agrees(1960, 1, [:solve, :move(4, corner), :lead(4, babys_place), :press(:space)])
+}
+
+test "a small window agrees with the model, whatever was going on when it shrank" {
+  corner = Place { row: :step, column: 0 }
+  expect_model_agrees(1960, 1, [
+    each(Step.lead(0, corner), :move(0, corner), :solve),
+    :press(each(:tab, :shutter, :quit)),
+    :shrink_and_press(SmallWindow { columns: 20, rows: 6 }, [
+      each(:quit, :shoot, :undo),
+      each(:yes, :no_or_next, :esc, :quit),
+    ]),
+  ])
+}
+
+// The first key comes right behind the resize, before the screen has been drawn again.
+fn expect_no_harm(take game: App, columns: Int, rows: Int, keys: [Char]) {
+  var player = Player { game, session: ui.Session.new((80, 24)) }
+  var is_asking = has_whole_quit_question(player.press(""))
+  player.session.resize((columns, rows))
+  for key in keys {
+    screen = player.press("{key}")
+    if player.game.sitting.is_shot {
+      expect columns >= 80 and rows >= 24
+      return
+    }
+
+    expect player.session.has_quit() == (is_asking and key == 'y')
+    if player.session.has_quit() { return }
+    is_asking = player.game.question == :quit
+    if columns >= 20 and rows >= 6 { expect has_whole_quit_question(screen) == is_asking }
+  }
+}
+
+test "at any size, no move is lost unasked and no shot is taken unseen" {
+  set_time_limit(120s)
+  var player = Player.new(3, 1)
+  is_perfect = each(true, false)
+  _ = if is_perfect { player.solve() } else { player.press(" k ") }
+  _ = player.press(each("", "p", "?", " ", "q", if is_perfect { "\t" } else { "s" }))
+  expect player.game.has_work_to_lose()
+
+  for (columns, rows) in [(0, 0), (1, 1), (20, 6), (79, 24), (80, 23), (80, 24), (200, 60)] {
+    for first in "qsyn\x1b\r".chars {
+      for second in "qsy".chars { expect_no_harm(player.game, columns, rows, [first, second]) }
+    }
+  }
 }
 
 fn is_in_color(frame: Frame) -> Bool {
