@@ -39,5 +39,8 @@ None.
 - A print takes in headwear and shoulders where it can do so without letting another face in.
 - A move is previewed, wishes and all, before it's made. Pressing s in the middle of one makes it.
 - The game asks before a shot that leaves a wish ungranted, and before q throws moves away.
+- In a window smaller than 80 by 24, only q works, and y, n or Esc to answer it. Its question stays
+  through a resize, and can be read whole at 20 by 6. "Take the picture?" waits for the window to
+  grow, unless q puts its own question in its place.
 - People smile when every wish that names them is granted.
 - Families keep coming until the player quits. Nothing is saved.

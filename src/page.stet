@@ -1,5 +1,5 @@
 // What the screen shows.
-import extra/tui { Frame, Style }
+import extra/tui { Frame, Run, Style }
 import ./app { App, Question }
 import ./crop
 import ./picture { Picture }
@@ -114,17 +114,41 @@ fn marked_portrait(game: App, group: Arrangement) -> Picture {
   canvas
 }
 
-// It goes below the portrait, which the player needs to see in order to answer.
-fn draw_question(edit frame: Frame, game: App, question: Question) {
+const warning_style = Style { color: :yellow }
+const prompt_style = Style { color: :yellow, bold: true, reverse: true }
+const answers = "y yes  n no"
+
+// Returns a warning, and the question itself.
+fn wording(game: App, question: Question) -> (Text, Text) {
   missing = game.sitting.ungranted().with_noun("wish", "wishes")
-  (warning, prompt) = match question {
+  match question {
     :shoot =>
       ("There's film for one shot, and it would leave {missing} ungranted.", "Take the picture?")
     :quit => ("This portrait hasn't been taken, and your moves won't be kept.", "Close the studio?")
   }
+}
 
-  frame.put(0, status_top, warning, Style { color: :yellow })
-  frame.put(0, status_top + 1, " {prompt} ", Style { color: :yellow, bold: true, reverse: true })
+// It goes below the portrait, which the player needs to see in order to answer.
+fn draw_question(edit frame: Frame, game: App, question: Question) {
+  (warning, prompt) = wording(game, question)
+  frame.put(0, status_top, warning, warning_style)
+  frame.put(0, status_top + 1, " {prompt} ", prompt_style)
+}
+
+// Returns the text to wrap in a window that's too small for the page.
+pub fn small_window(game: App, height: Size) -> List<Run> {
+  if game.question != :quit {
+    return [Run { text: "Make the window at least {columns} by {rows}, or press q to quit." }]
+  }
+
+  // The parts run together where there may not be lines enough to set them apart.
+  gap = if height < 5 { " " } else { "\n" }
+  (warning, prompt) = wording(game, :quit)
+  [
+    Run { text: warning + gap, style: warning_style },
+    Run { text: prompt, style: prompt_style },
+    Run { text: gap + answers },
+  ]
 }
 
 // Explains the selected wish, or else how the shot came out, or who is at the cursor.
@@ -158,7 +182,7 @@ fn reaction(game: App) -> Text {
 }
 
 fn key_help(game: App) -> Str {
-  if game.question is not none { return "y yes  n no" }
+  if game.question is not none { return answers }
   if game.leading_from is not none {
     return "Arrows try a place  Space place or swap  Esc go back"
   }

@@ -19,11 +19,9 @@ pub fn show(edit game: App) {
   claim never uses App.new except [App.call_next_family]
 
   ui.with_size((columns, rows) => {
-    // Nothing is played blind, since a shot can't be taken back.
     if columns < page.columns or rows < page.rows {
-      ui.text("Make the window at least {page.columns} by {page.rows}, or press q to quit.")
-      if pressed('q') { ui.quit() }
-      return
+      ui.styled_text(page.small_window(game, rows))
+      return handle_small_window_keys(edit game)
     }
 
     ui.canvas((edit frame) => {
@@ -44,13 +42,17 @@ fn handle_keys(edit game: App) {
     }
   }
 
-  if pressed('q') {
-    if game.has_work_to_lose() {
-      (game.screen, game.question) = (:studio, :quit)
-    } else {
-      ui.quit()
-    }
-  }
+  if pressed('q') { quit_or_ask(edit game) }
+}
+
+// Nothing is played blind, since a shot can't be taken back. So the shutter's question has to wait.
+fn handle_small_window_keys(edit game: App) {
+  if game.question == :quit { return handle_answer(edit game, :quit) }
+  if pressed('q') { quit_or_ask(edit game) }
+}
+
+fn quit_or_ask(edit game: App) {
+  if game.has_work_to_lose() { (game.screen, game.question) = (:studio, :quit) } else { ui.quit() }
 }
 
 fn handle_answer(edit game: App, question: Question) {

@@ -104,7 +104,7 @@ test "q asks in a small window too, and n or Esc goes back to waiting" {
   screen = player.press("q")
   expect not player.session.has_quit() and has_whole_quit_question(screen)
   expect player.press(each("n", escape)).contains("Make the window at least 80 by 24")
-  expect player.resize(80, 24) == before and before.contains("Karim  [Assa]")
+  expect player.resize(80, 24) == before and before.contains("Karim [Assa]")
   expect player.press("u").contains("[Assa]  Karim")
 }
 
