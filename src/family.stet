@@ -23,6 +23,8 @@ const mens_names = "Adama Issa Sekou Modibo Ali Madou Salif Boua Sidi Yaya Bakar
 const surnames =
   "Traoré Keïta Coulibaly Diarra Touré Sidibé Konaté Diallo Cissé Sangaré Dembélé Kanté"
 
+const newlyweds = "The newlyweds"
+
 pub data Family { surname: Text, people: List<Person>, possible_orders: List<Order> }
 
 // A spouse and a grandchild are each tied to one of the grandparents' children.
@@ -143,7 +145,7 @@ fn role(relative: Relative, height: Height, names: [Text]) -> Text {
   }
 }
 
-// No two of the orders are for the same faces.
+// No two of the orders are for the same faces. In a couple's, the grandparents' child is first.
 fn possible_orders(tree: [Relative], names: [Text]) -> List<Order> {
   var orders = List<Order>()
   offer(edit orders, "The couple and baby", [young_mother, young_father, baby])
@@ -163,7 +165,7 @@ fn possible_orders(tree: [Relative], names: [Text]) -> List<Order> {
   for parent in find_all(tree, it => it.kin is :child) {
     spouse = find_all(tree, it => it.kin == :spouse_of(parent))
     children = find_all(tree, it => it.kin == :child_of(parent))
-    title = if children.is_empty() { "The newlyweds" } else { "{names[parent]}'s household" }
+    title = if children.is_empty() { newlyweds } else { "{names[parent]}'s household" }
     offer(edit orders, title, [parent] + spouse + children)
     offer(edit orders, "{names[parent]}'s children", children)
   }
@@ -185,4 +187,14 @@ fn offer(edit orders: List<Order>, title: Str, faces: [Size]) {
   if faces.size < 2 or faces.size > max_faces_in_order { return }
   if orders.any(order => order.faces.sorted() == faces.sorted()) { return }
   orders.push(Order { title, faces: copy faces })
+}
+
+// If these orders have more than one pair of newlyweds, titles each pair by its names.
+pub fn Family.tell_newlyweds_apart(self, edit orders: List<Order>) {
+  if orders.count(order => order.title == newlyweds) < 2 { return }
+  for edit order in orders {
+    if order.title == newlyweds {
+      order.title = order.faces.map(who => @people[who].name).join(" and ")
+    }
+  }
 }

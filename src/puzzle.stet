@@ -107,6 +107,7 @@ fn pick_orders(edit rng: Rng, clients: Family, count: Size) -> List<Order> {
   large = orders.find_where(order => order.faces.size >= 3) else panic("every family has a baby")
   orders.swap(0, large)
   orders.truncate(count)
+  clients.tell_newlyweds_apart(edit orders)
   orders
 }
 

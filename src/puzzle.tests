@@ -1,6 +1,7 @@
 import codec
 import sha256
 import ./fixtures { arrange }
+import ./people { Person }
 
 type EarlyNumber = Int where 1 <= it <= 7
 
@@ -48,6 +49,34 @@ test "families grow from 7 people to 18, and smaller ones get fewer columns" {
   line = List.filled_by(7, index => generate(1960, index + 1))
   expect line.map(puzzle => puzzle.arrival.sitters.size) == [7, 10, 12, 14, 16, 18, 18]
   expect line.map(puzzle => puzzle.width) == [3, 4, 5, 5, 6, 6, 6]
+}
+
+// Whether these two are one of the grandparents' children and then their spouse, with no children.
+fn are_newlyweds(people: [Person], faces: [Size]) -> Bool {
+  [first, second] = faces else return false
+  (own, role) = (people[first].name, people[second].role)
+  role == "{own}'s wife" or role == "{own}'s husband"
+}
+
+test "newlyweds are titled by name exactly when a family orders several such prints" {
+  set_time_limit(120s)
+  var seen = Set<Int>()
+  for seed in 0..100 {
+    made = generate(seed, 4 + seed % 3)
+    people = made.arrival.sitters.map(it => it.person)
+    orders = made.wishes.filter_map(wish => if wish is :print(order) { order } else { none })
+    expect Set.of(orders.map(order => order.title)).size == orders.size
+
+    couples = orders.filter(order => are_newlyweds(people, order.faces))
+    seen.add(couples.size)
+    for order in couples {
+      by_name = "{people[order.faces[0]].name} and {people[order.faces[1]].name}"
+      expect order.title == if couples.size == 1 { "The newlyweds" } else { by_name }
+      expect people[order.faces[0]].role.starts_with("{people[family.grandmother].name}'s ")
+    }
+  }
+
+  expect seen.has(1) and seen.has(2)
 }
 
 // Two people who want to be side by side, and arrive with one hiding the other.

@@ -249,6 +249,37 @@ test "p leafs through every print, and then goes back to the studio" {
   }
 }
 
+// The list of wishes has just these titles, and the sheets of prints have them in the same order.
+fn expect_titles(seed: Int, number: Number, titles: [Str]) {
+  var player = Player.new(seed, number)
+  listed = player.press("").lines().filter_map(line => line.cut_text("Print: ").1)
+  expect listed == titles
+
+  var sheets = ""
+  for _ in page.print_sheets(player.game) { sheets.add(player.press("p")) }
+
+  expect titles.all(title => sheets.count(title) == 1)
+  expect titles.map(title => sheets.cut_text(title).0.size).is_sorted()
+}
+
+test "several newlyweds' prints are titled by name, in the list and on the sheets" {
+  expect_titles(1, 6, [
+    "The couple and baby",
+    "Fanta and Karim",
+    "Salif and Bintou",
+    "Father and son",
+  ])
+  expect_titles(14, 5, ["Father and sons", "Madou and Mariam", "Moussa and Sali"])
+}
+
+test "a family's only such print is still The newlyweds" {
+  var player = Player.new(6, 3)
+  lines = player.press("").lines()
+  at = lines.find_where(line => line.ends_with("Print: The newlyweds"))
+    else panic("it's not listed")
+  expect lines[at + 1].ends_with(" Rokia Moussa") and player.press("p").contains("The newlyweds")
+}
+
 test "a perfect portrait is taken at once, and counted when the next family comes" {
   var player = Player.new(3, 1)
   expect player.solve().contains("Press s")
