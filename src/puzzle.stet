@@ -41,6 +41,15 @@ pub type Puzzle {
   // So there's always something for the player to do.
   claim not @wishes.all(wish => wish.is_granted(@arrival))
 
+  // No two prints have the same title.
+  claim every a in 0..@wishes.size {
+    every b in 0..@wishes.size {
+      if a != b and @wishes[a] is :print(one) and @wishes[b] is :print(other) {
+        one.title != other.title
+      }
+    }
+  }
+
 // This is the only way for another module to read the solution. main.stet says which may call it.
 pub fn Puzzle.answer(self) -> read Arrangement { @solution }
 
@@ -62,7 +71,8 @@ data Draft {
   arrival: Arrangement,
 }
 
-// Returns none unless the solution works, and the family arrives far from one.
+// Returns none unless the solution works, the family arrives far from one, and its prints can be
+// told apart.
 fn approve(take draft: Draft) -> Puzzle? {
   Draft { surname, width, wanted, solution, arrival } = take draft
   is_fair = solution.sitters.map(it => it.person) == arrival.sitters.map(it => it.person)
@@ -72,8 +82,19 @@ fn approve(take draft: Draft) -> Puzzle? {
     and wanted.all(wish => wish.is_granted(solution))
     and 3 * wishes.count_granted(wanted, arrival) <= wanted.size
 
-  if not is_fair { return none }
+  if not is_fair or repeats_a_title(wanted) { return none }
   Puzzle { surname, width, wishes: wanted, solution, arrival }
+}
+
+fn repeats_a_title(wanted: [Wish]) -> Bool {
+  for at, wish in wanted {
+    :print(order) = wish else continue
+    if wanted[..at].any(earlier => earlier is :print(other) and other.title == order.title) {
+      return true
+    }
+  }
+
+  false
 }
 
 // Returns none if this family and its orders couldn't be arranged.

@@ -129,3 +129,11 @@ fn fingerprint(seeds: Int) -> Text {
 test "each seed brings the family that it always has" {
   expect fingerprint(20) == "0ccade2d5422a3838d8b5777028bb0dc7040f2ef97deb3e5846c27829eff8d64"
 }
+
+test "a draft is refused if two of its prints have one title" {
+  fair = fair_draft()
+  pair = Wish.print(Order { title: "The pair", faces: [0, 1] })
+  title = each("The pair", "The child")
+  wanted = [pair] + fair.wanted + [Wish.print(Order { title, faces: [1] })]
+  expect (approve(Draft { ..fair, wanted }) is none) == (title == "The pair")
+}
