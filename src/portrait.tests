@@ -164,3 +164,36 @@ test "nor does it where the terminal has no colors" {
   print = draw(group, 2, []).cut(area_of(crop.around(group, [0, 1])))
   expect text_of(print).count("▐▀▀▀▌") == 2
 }
+
+// How many eighths of its cell a block fills, from the bottom up. `▗` and `▖` are half as wide.
+fn height_of(glyph: Char) -> Int? {
+  if glyph is '▗' | '▖' { return 4 }
+  "▁▂▃▄▅▆▇█".char_list().find(glyph).map(at => at + 1)
+}
+
+// Whether a line of five blocks is highest in the middle, and slopes down to each side.
+fn is_dome(line: Str) -> Bool {
+  [left, near_left, middle, near_right, right] =
+    line.char_list().filter_map(height_of) else return false
+
+  left < near_left < middle and right < near_right < middle
+}
+
+fn brow_of(sitter: Sitter, width: Width) -> Area {
+  face = face_area(sitter, width)
+  Area { ..face, bottom: face.top + 1 }
+}
+
+test "two hidden children, one behind the other, are two round heads and not a square" {
+  made = puzzle.generate(1960, 6)
+  group = made.arrival
+  hidden = wishes.hidden_faces(group).map(who => group.sitters[who].person.name)
+  expect hidden.sorted() == ["Adama", "Assa", "Fanta", "Kadia", "Safi", "Siaka", "Sira"]
+  expect wishes.count_granted(made.wishes, group) == 3 and made.wishes.size == 13
+
+  name = each("Siaka", "Kadia")
+  child = group.sitters.first_where(it => it.person.name == name) else panic("no such child")
+  brow = brow_of(child, 6)
+  expect is_dome(text_of(draw(group, 6, []).cut(brow)).trim())
+  for who in 0..group.sitters.size { expect skin_seen(group, 6, who, brow).is_empty() }
+}
