@@ -12,7 +12,7 @@ pub fn text_of(canvas: Picture) -> Text {
   frame.text()
 }
 
-fn group_of(sitters: [Sitter]) -> Arrangement {
+pub fn group_of(sitters: [Sitter]) -> Arrangement {
   var group = Arrangement.new()
   for sitter in sitters { group.add(sitter.person, sitter.place) }
 

@@ -1,4 +1,4 @@
-import ./faces { alone, crowd, face_area, skin_seen, text_of }
+import ./faces { alone, crowd, face_area, group_of, skin_seen, text_of }
 import ./fixtures { Entry, arrange }
 import ./people { Headwear, Height }
 import ./puzzle
@@ -21,6 +21,47 @@ fn expect_honest_without_colors(group: Arrangement, width: Width) {
   for line, count in shown { expect text.count(line) == count }
 }
 
+// How many eighths of its cell a block fills, from the bottom up. `▗` and `▖` are half as wide.
+fn height_of(glyph: Char) -> Int? {
+  if glyph is '▗' | '▖' { return 4 }
+  "▁▂▃▄▅▆▇█".char_list().find(glyph).map(at => at + 1)
+}
+
+// Whether a line of five blocks is highest in the middle, and slopes down to each side.
+fn is_dome(line: Str) -> Bool {
+  [left, near_left, middle, near_right, right] =
+    line.char_list().filter_map(height_of) else return false
+
+  left < near_left < middle and right < near_right < middle
+}
+
+fn brow_of(sitter: Sitter, width: Width) -> Area {
+  face = face_area(sitter, width)
+  Area { ..face, bottom: face.top + 1 }
+}
+
+fn middle_of(line: Area) -> Area { Area { ..line, left: line.left + 1, right: line.right - 1 } }
+
+// Somebody has to be seen in front of a hidden face. If its brow rises above them, that's the round
+// top of a bare head, or else the same cloth as the headwear over it.
+fn expect_looks_hidden(whole: Picture, group: Arrangement, width: Width, sitter: Sitter) {
+  in_front = group.sitters.filter(other => {
+    other.place.column == sitter.place.column and Int(other.place.row) < Int(sitter.place.row)
+  })
+
+  brow = brow_of(sitter, width)
+  eyes = middle_of(Area { ..brow, top: brow.top + 1, bottom: brow.bottom + 1 })
+  expect draw(group_of(in_front), width, []).cut(eyes) != draw(group_of([]), width, []).cut(eyes)
+
+  if in_front.any(other => other.top() > sitter.chin() + 1) { return }
+  if sitter.person.headwear is :bare {
+    expect is_dome(text_of(whole.cut(brow)).trim())
+  } else {
+    band = middle_of(Area { ..brow, top: brow.top - 1, bottom: brow.top })
+    expect whole.cut(middle_of(brow)) == draw(alone(sitter), width, []).cut(band)
+  }
+}
+
 fn expect_honest(group: Arrangement, width: Width) {
   expect_honest_without_colors(group, width)
 
@@ -34,6 +75,7 @@ fn expect_honest(group: Arrangement, width: Width) {
       expect text_of(whole.cut(face)) == text_of(draw(alone(sitter), width, []).cut(face))
     } else {
       expect seen.is_empty()
+      expect_looks_hidden(whole, group, width, sitter)
     }
   }
 
@@ -163,25 +205,6 @@ test "nor does it where the terminal has no colors" {
     arrange([(:bench, 0, :tall, :bare), (:floor, 1, :tall, :bare), (:floor, 0, :short, :bare)])
   print = draw(group, 2, []).cut(area_of(crop.around(group, [0, 1])))
   expect text_of(print).count("▐▀▀▀▌") == 2
-}
-
-// How many eighths of its cell a block fills, from the bottom up. `▗` and `▖` are half as wide.
-fn height_of(glyph: Char) -> Int? {
-  if glyph is '▗' | '▖' { return 4 }
-  "▁▂▃▄▅▆▇█".char_list().find(glyph).map(at => at + 1)
-}
-
-// Whether a line of five blocks is highest in the middle, and slopes down to each side.
-fn is_dome(line: Str) -> Bool {
-  [left, near_left, middle, near_right, right] =
-    line.char_list().filter_map(height_of) else return false
-
-  left < near_left < middle and right < near_right < middle
-}
-
-fn brow_of(sitter: Sitter, width: Width) -> Area {
-  face = face_area(sitter, width)
-  Area { ..face, bottom: face.top + 1 }
 }
 
 test "two hidden children, one behind the other, are two round heads and not a square" {
