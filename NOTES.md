@@ -35,7 +35,8 @@ None.
 - Any arrangement that grants every wish is perfect, whether or not it's the family's own.
 - A couple without children orders "The newlyweds". If a family orders more than one such print,
   each is titled by its couple, with the grandparents' own child first: "Fanta and Karim".
-- Only hair or headwear is drawn where a hidden head rises above the person in front.
+- Where a hidden head rises above the person in front, it's drawn as a dome of hair, or as headwear
+  that comes down over the brow. It has no eyes, no skin, and nothing shaped like a forehead.
 - A print takes in headwear and shoulders where it can do so without letting another face in.
 - A move is previewed, wishes and all, before it's made. Pressing s in the middle of one makes it.
 - The game asks before a shot that leaves a wish ungranted, and before q throws moves away.

@@ -1,8 +1,9 @@
 // Draws one person, seven cells wide.
 //
 // The eyes and mouth are the middle three cells at the level of the chin. Every line of a figure,
-// from its lap up to `Sitter.top`, covers those three cells, and nothing is drawn above that. So a
-// face's eyes are painted over exactly when the rules say that it's hidden.
+// from its lap up to `Sitter.top`, is drawn in those three cells, and nothing is drawn above that.
+// So somebody is in the way of a face's eyes exactly when the rules say that it's hidden.
+import ./people { Person }
 import ./picture { Color, Picture, color }
 import ./studio { Sitter }
 
@@ -47,30 +48,71 @@ pub fn draw(
   skin = skins[person.complexion % skins.size]
   draw_body(edit canvas, left, chin_row, sitter, dress, skin)
 
+  if is_hidden {
+    draw_hidden_head(edit canvas, left, chin_row - 1, person, dress)
+  } else {
+    draw_face(edit canvas, left, chin_row, person, dress, skin, is_content)
+    draw_headwear(edit canvas, left, chin_row - 2, person, dress)
+  }
+}
+
+fn hair_of(person: Person) -> Color {
+  if person.is_gray { gray_hair } else { black_hair }
+}
+
+fn draw_face(
+  edit canvas: Picture,
+  left: Int,
+  chin_row: Int,
+  person: Person,
+  dress: Cloth,
+  skin: Color,
+  is_content: Bool,
+) {
   brow = match person.headwear {
-    :bare | :cap => if person.is_gray { gray_hair } else { black_hair }
+    :bare | :cap => hair_of(person)
     :scarf | :headwrap => dress.print
   }
 
   // Every face takes up both of its levels, though a baby's head is rounder.
   outline = if person.height is :baby { " ▗███▖ " } else { " ▐███▌ " }
   canvas.paint(left, chin_row - 1, outline, brow)
-
-  // A hidden person's head may still rise above the one in front. Only their hair or headwear shows
-  // there, since a forehead would be a stranger's in a print that counts.
-  if not is_hidden { canvas.fill(left + 2, chin_row - 1, "▀▀▀", brow, skin) }
-
+  canvas.fill(left + 2, chin_row - 1, "▀▀▀", brow, skin)
   canvas.paint(left, chin_row, " ▐   ▌ ", skin)
   canvas.fill(left + 2, chin_row, if is_content { "•‿•" } else { "•-•" }, features, skin)
+}
 
+// `row` is the one above the brow.
+fn draw_headwear(edit canvas: Picture, left: Int, row: Int, person: Person, dress: Cloth) {
   match person.headwear {
     :bare => {}
-    :cap => draw_band(edit canvas, left, chin_row - 2, " ▐   ▌ ", "┄┄┄", dress)
-    :scarf => draw_band(edit canvas, left, chin_row - 2, " ▗   ▙▘", "≈≈≈", dress)
+    :cap => draw_band(edit canvas, left, row, " ▐   ▌ ", "┄┄┄", dress)
+    :scarf => draw_band(edit canvas, left, row, " ▗   ▙▘", "≈≈≈", dress)
     :headwrap => {
       crown = ["▜█████▛", "▝▟███▙▘", " ▟████▀"][person.outfit % 3]
-      canvas.paint(left, chin_row - 3, crown, dress.ground)
-      draw_band(edit canvas, left, chin_row - 2, " ▜   ▛ ", "▚▚▚", dress)
+      canvas.paint(left, row - 1, crown, dress.ground)
+      draw_band(edit canvas, left, row, " ▜   ▛ ", "▚▚▚", dress)
+    }
+  }
+}
+
+// It stops short of the line above, so that two heads, one behind the other, don't run together.
+const dome = " ▗▆▇▆▖ "
+
+// A hidden head may still rise above the one in front. Only hair or headwear shows there, since a
+// forehead would be a stranger's in a print that counts. The face isn't drawn at all, or its skin
+// would show around the dome of another hidden head.
+fn draw_hidden_head(edit canvas: Picture, left: Int, brow_row: Int, person: Person, dress: Cloth) {
+  match person.headwear {
+    :bare => canvas.paint(left, brow_row, dome, hair_of(person))
+    :cap => {
+      canvas.paint(left, brow_row - 1, dome, dress.ground)
+      draw_band(edit canvas, left, brow_row, " ▐   ▌ ", "┄┄┄", dress)
+    }
+    :scarf | :headwrap => {
+      draw_headwear(edit canvas, left, brow_row - 1, person, dress)
+      pattern = if person.headwear is :scarf { "≈≈≈" } else { "▚▚▚" }
+      draw_band(edit canvas, left, brow_row, " ▐   ▌ ", pattern, dress)
     }
   }
 }
