@@ -2,6 +2,7 @@
 import sockets { FakeSignals }
 import system { FakeEnv, FakeLog, FakeStdin, FakeStdout }
 import unix { FakeTerminal }
+import extra/tui { Frame }
 
 with Env = FakeEnv.new(),
   Log = FakeLog.new(),
@@ -54,4 +55,30 @@ test "--seed and --family choose the puzzle" {
 test "there's no family 0" {
   Env.arguments = ["--family", "0"]
   expect main() == 2 and Log.lines.any(line => line.contains("has to be 1 or more"))
+}
+
+// Returns the screen as a terminal had it just before the game put the shell's back.
+fn last_screen() -> Frame {
+  var pane = tui.Pane.new(80, 24, 0)
+  _ = pane.push(Stdout.out.cut_bytes("\x1b[?1049l").0)
+  pane.frame(0)
+}
+
+fn style_at(screen: Frame, column: Int, row: Int) -> tui.Style {
+  screen.runs()[row].flat_map(run => List.filled(run.text.char_count(), run.style))[column]
+}
+
+test "in 16 colors, Sekou stands out from the backdrop, and Sali and Coura from the bench" {
+  run_as_written()
+  Env.arguments = ["--seed", "1960", "--family", "6"]
+  Env.vars["TERM"] = "xterm"
+  Stdin.after(1s, "q")
+  expect main() == 0 and not Stdout.out.contains("38;2;") and not Stdout.out.contains("38;5;")
+
+  screen = last_screen()
+  (backdrop, bench) = (style_at(screen, 9, 0).background, style_at(screen, 6, 13).color)
+  (cap, robe) = (style_at(screen, 9, 3).background, style_at(screen, 9, 8).background)
+  (sali, coura) = (style_at(screen, 9, 13).background, style_at(screen, 16, 14).background)
+  expect cap != backdrop and robe != backdrop
+  expect sali != bench and coura != bench
 }
