@@ -8,7 +8,7 @@ import ./studio { Arrangement, Column, Sitter, Width }
 
 pub fn text_of(canvas: Picture) -> Text {
   var frame = Frame.new((canvas.columns, canvas.rows()))
-  canvas.put_on(edit frame, 0, 0)
+  canvas.put_on(edit frame, 0, 0, :true_color)
   frame.text()
 }
 

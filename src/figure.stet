@@ -9,30 +9,35 @@ import ./studio { Sitter }
 
 data Cloth { ground: Color, print: Color }
 
-fn cloth(ground: u32, print: u32) -> Cloth { Cloth { ground: color(ground), print: color(print) } }
-
-// The lists have no common factor in their sizes, so each relative gets a different combination.
+// The lists have no common factor in their sizes, so each relative gets a different combination. In
+// 16 colors, gray and black are left for the backdrop, and both reds for skin.
 const cloths = [
-  cloth(0xE8A800, 0x8C3A00),
-  cloth(0x2F5FC4, 0xCFE0FF),
-  cloth(0xD2382E, 0xFFD970),
-  cloth(0xF0EAD8, 0x3C6EB4),
-  cloth(0x1E9A54, 0xF0F0A0),
-  cloth(0xE870A8, 0x701848),
-  cloth(0x70C4E8, 0x14487C),
-  cloth(0x8848B8, 0xF0C8FF),
-  cloth(0xF07820, 0x501800),
-  cloth(0xA8CC40, 0x28581C),
-  cloth(0x18A8A0, 0xFFFFFF),
+  Cloth { ground: color(0xE8A800, :bright_yellow), print: color(0x8C3A00, :magenta) },
+  Cloth { ground: color(0x2F5FC4, :blue), print: color(0xCFE0FF, :bright_white) },
+  Cloth { ground: color(0xD2382E, :magenta), print: color(0xFFD970, :bright_yellow) },
+  Cloth { ground: color(0xF0EAD8, :bright_white), print: color(0x3C6EB4, :bright_blue) },
+  Cloth { ground: color(0x1E9A54, :green), print: color(0xF0F0A0, :bright_yellow) },
+  Cloth { ground: color(0xE870A8, :bright_magenta), print: color(0x701848, :blue) },
+  Cloth { ground: color(0x70C4E8, :bright_cyan), print: color(0x14487C, :blue) },
+  Cloth { ground: color(0x8848B8, :bright_blue), print: color(0xF0C8FF, :bright_cyan) },
+  Cloth { ground: color(0xF07820, :bright_yellow), print: color(0x501800, :green) },
+  Cloth { ground: color(0xA8CC40, :bright_green), print: color(0x28581C, :blue) },
+  Cloth { ground: color(0x18A8A0, :cyan), print: color(0xFFFFFF, :bright_white) },
 ]
 
 const motifs = ["◆·◆·◆", "▲▼▲▼▲", "○ ○ ○", "│┊│┊│", "≈≈≈≈≈", "+ + +", "░░░░░"]
 
 // These stay brown when they're rounded to 256 colors. Shades between them turn pink.
-const skins = [color(0xA87648), color(0x96602E), color(0xB47C50), color(0x8A562E)]
-const black_hair = color(0x140E0C)
-const gray_hair = color(0xC8C8C4)
-const features = color(0x100804)
+const skins = [
+  color(0xA87648, :red),
+  color(0x96602E, :red),
+  color(0xB47C50, :red),
+  color(0x8A562E, :red),
+]
+
+const black_hair = color(0x140E0C, :black)
+const gray_hair = color(0xC8C8C4, :white)
+const features = color(0x100804, :black)
 
 // `chin_row` is the picture's row for the level of this person's chin.
 pub fn draw(

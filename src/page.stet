@@ -1,4 +1,5 @@
 // What the screen shows.
+import colors { ColorSupport }
 import extra/tui { Frame, Run, Style }
 import ./app { App, Question }
 import ./crop
@@ -20,10 +21,10 @@ const wishes_left = columns - wish_list.columns
 const status_top = 21
 const help_line = 23
 
-pub fn draw(game: App) -> Frame {
+pub fn draw(game: App, palette: ColorSupport) -> Frame {
   match game.screen {
-    :studio => studio_page(game)
-    :prints(sheet) => prints_page(game, sheet)
+    :studio => studio_page(game, palette)
+    :prints(sheet) => prints_page(game, sheet, palette)
     :help => help_page()
   }
 }
@@ -60,14 +61,14 @@ fn help_page() -> Frame {
   frame
 }
 
-pub fn print_sheets(game: App) -> List<Frame> {
+pub fn print_sheets(game: App, palette: ColorSupport) -> List<Frame> {
   group = game.preview()
-  prints.sheets(photograph(game, group), group, game.sitting.puzzle.wishes)
+  prints.sheets(photograph(game, group), group, game.sitting.puzzle.wishes, palette)
 }
 
-fn prints_page(game: App, sheet: Size) -> Frame {
+fn prints_page(game: App, sheet: Size, palette: ColorSupport) -> Frame {
   var frame = Frame.new((columns, rows))
-  sheets = print_sheets(game)
+  sheets = print_sheets(game, palette)
   kind = if game.shows_answer { "The prints they had pictured" } else { "Prints" }
   title = "{kind}: the {game.sitting.puzzle.surname} family, sheet {sheet + 1} of {sheets.size}"
   frame.put(0, 0, title, Style { bold: true })
@@ -77,12 +78,12 @@ fn prints_page(game: App, sheet: Size) -> Frame {
   frame
 }
 
-fn studio_page(game: App) -> Frame {
+fn studio_page(game: App, palette: ColorSupport) -> Frame {
   var frame = Frame.new((columns, rows))
   group = game.preview()
   unused = studio.max_width - game.sitting.puzzle.width
   left = studio_left + unused * portrait.place_width / 2
-  marked_portrait(game, group).put_on(edit frame, left - portrait.margin, 0)
+  marked_portrait(game, group).put_on(edit frame, left - portrait.margin, 0, palette)
   plan.draw(edit frame, left, plan_top, game, group)
   frame.put_frame(wishes_left, 0, wish_list.draw(game, group))
   if game.question is some(question) {

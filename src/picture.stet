@@ -1,14 +1,39 @@
 // A grid of colored cells that can be painted in layers.
+import colors { ColorSupport }
 import extra/tui { Frame, Style }
 
-pub data Color { red: u8, green: u8, blue: u8 }
+// A terminal's 16 colors, in the order of their numbers.
+pub type Ansi =
+  | black
+  | red
+  | green
+  | yellow
+  | blue
+  | magenta
+  | cyan
+  | white
+  | gray
+  | bright_red
+  | bright_green
+  | bright_yellow
+  | bright_blue
+  | bright_magenta
+  | bright_cyan
+  | bright_white
+
+// `ansi` is what stands for it on a terminal with 16 colors. Without one, the nearest is used, and
+// that's often the same for colors that have to be told apart.
+pub data Color { red: u8, green: u8, blue: u8, ansi: Ansi? = none }
 
 // Takes a color as 0xRRGGBB.
-pub fn color(code: u32) -> Color {
-  Color { red: u8.wrap(code >> 16), green: u8.wrap(code >> 8), blue: u8.wrap(code) }
+pub fn color(code: u32, ansi: Ansi? = none) -> Color {
+  Color { red: u8.wrap(code >> 16), green: u8.wrap(code >> 8), blue: u8.wrap(code), ansi }
 }
 
-pub fn Color.on_terminal(self) -> tui.Color { :rgb(@red, @green, @blue) }
+pub fn Color.on_terminal(self, palette: ColorSupport) -> tui.Color {
+  if palette is :ansi16 and @ansi is some(ansi) { return :numbered(u8(Int(ansi))) }
+  :rgb(@red, @green, @blue)
+}
 
 data Cell { glyph: Char, ink: Color, paper: Color }
 
@@ -58,7 +83,9 @@ pub fn Picture.darken_outside(edit self, area: Area) {
 }
 
 fn darker(shade: Color) -> Color {
-  Color { red: shade.red / 2, green: shade.green / 2, blue: shade.blue / 2 }
+  // The last eight of the 16 colors are the first eight, made brighter.
+  ansi = shade.ansi.map(lit => Ansi.all[Int(lit) % 8])
+  Color { red: shade.red / 2, green: shade.green / 2, blue: shade.blue / 2, ansi }
 }
 
 // Turns it into a warm black-and-white photograph.
@@ -76,10 +103,14 @@ fn sepia(shade: Color) -> Color {
   Color { red: u8(light), green: u8(light * 93 / 100), blue: u8(light * 80 / 100) }
 }
 
-pub fn Picture.put_on(self, edit frame: Frame, left: Int, top: Int) {
+pub fn Picture.put_on(self, edit frame: Frame, left: Int, top: Int, palette: ColorSupport) {
   for row, line in @lines {
     for column, cell in line {
-      style = Style { color: cell.ink.on_terminal(), background: cell.paper.on_terminal() }
+      style = Style {
+        color: cell.ink.on_terminal(palette),
+        background: cell.paper.on_terminal(palette),
+      }
+
       frame.put(left + column, top + row, "{cell.glyph}", style)
     }
   }

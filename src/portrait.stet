@@ -15,14 +15,14 @@ pub const margin = 1
 const levels = 16
 pub const rows = levels + 1
 
-const stripes = [color(0x2C3E48), color(0x344852)]
-const tiles = [color(0x585450), color(0x383634)]
-const step_top = color(0x70747C)
-const step_face = color(0x484C54)
-const wood = color(0x6C4020)
-const straw = color(0xB89858)
-const weave = color(0x884828)
-const grease_pencil = color(0xFFFFFF)
+const stripes = [color(0x2C3E48, :gray), color(0x344852, :gray)]
+const tiles = [color(0x585450, :gray), color(0x383634, :black)]
+const step_top = color(0x70747C, :white)
+const step_face = color(0x484C54, :gray)
+const wood = color(0x6C4020, :yellow)
+const straw = color(0xB89858, :yellow)
+const weave = color(0x884828, :black)
+const grease_pencil = color(0xFFFFFF, :bright_white)
 
 fn row_of(level: Int) -> Int { levels - 1 - level }
 

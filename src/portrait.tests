@@ -226,7 +226,7 @@ test "two hidden children, one behind the other, are two round heads and not a s
 // Returns the ink and the paper of each cell, as the codes that such a terminal is sent for them.
 fn shades_of(canvas: Picture, palette: ColorSupport) -> List<Text> {
   var frame = Frame.new((canvas.columns, canvas.rows()))
-  canvas.put_on(edit frame, 0, 0)
+  canvas.put_on(edit frame, 0, 0, palette)
 
   var shades = List<Text>()
   for run in frame.runs().flat_map(line => line) {
@@ -266,12 +266,13 @@ fn seated(person: Person) -> Picture {
 test "in 16 colors, no cloth has the backdrop's color, and skin's is its own" {
   var clothes = Set<Text>(), skin = Set<Text>()
 
-  // That's more outfits and complexions than there are.
+  // That's more outfits and complexions than there are. Every third outfit has a headwrap of the
+  // same shape, so only the cloth changes.
   for look in 0..24 {
     for headwear in Headwear.all {
       person = Person { name: "A", height: :tall, headwear, outfit: look, complexion: look }
       drawn = seated(person)
-      clothes.add_all(colors_that_change(drawn, seated(Person { ..person, outfit: look + 1 })))
+      clothes.add_all(colors_that_change(drawn, seated(Person { ..person, outfit: look + 3 })))
       skin.add_all(colors_that_change(drawn, seated(Person { ..person, complexion: look + 1 })))
     }
   }

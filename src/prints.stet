@@ -1,4 +1,5 @@
 // The small prints, cut out and laid side by side.
+import colors { ColorSupport }
 import extra/tui { Frame, Style }
 import ./crop
 import ./picture { Picture, color }
@@ -17,12 +18,17 @@ const caption_rows = 2
 const border = color(0xF4EFE2)
 
 // Returns as many sheets as it takes to show a print of each order.
-pub fn sheets(whole: Picture, group: Arrangement, wanted: [Wish]) -> List<Frame> {
+pub fn sheets(
+  whole: Picture,
+  group: Arrangement,
+  wanted: [Wish],
+  palette: ColorSupport,
+) -> List<Frame> {
   var finished = List<Frame>(), sheet = Frame.new((columns, rows))
   var left: Size = 0, top: Size = 0, bottom: Size = 0
   for wish in wanted {
     :print(order) = wish else continue
-    card = card_for(whole, group, order)
+    card = card_for(whole, group, order, palette)
     if left + card.columns > columns { (left, top) = (0, bottom) }
     if top + card.rows > rows {
       finished.push(replace(edit sheet, Frame.new((columns, rows))))
@@ -39,7 +45,7 @@ pub fn sheets(whole: Picture, group: Arrangement, wanted: [Wish]) -> List<Frame>
 }
 
 // A print in a white border, under its title and whether it counts.
-fn card_for(whole: Picture, group: Arrangement, order: Order) -> Frame {
+fn card_for(whole: Picture, group: Arrangement, order: Order, palette: ColorSupport) -> Frame {
   print = whole.cut(portrait.area_of(crop.framed(group, order.faces)))
   (note, style) = match crop.flaw(group, order.faces) {
     none => ("✓ counts", wish_list.granted)
@@ -52,13 +58,13 @@ fn card_for(whole: Picture, group: Arrangement, order: Order) -> Frame {
   card.put(0, 0, order.title, Style { bold: true })
   card.put(0, 1, note, style)
 
-  white = Style { color: border.on_terminal() }
+  white = Style { color: border.on_terminal(palette) }
   card.put(0, caption_rows, "▄".repeat(print.columns + 2), white)
   for row in caption_rows + 1..card.rows - 1 {
     card.put(0, row, "█".repeat(print.columns + 2), white)
   }
 
   card.put(0, card.rows - 1, "▀".repeat(print.columns + 2), white)
-  print.put_on(edit card, 1, caption_rows + 1)
+  print.put_on(edit card, 1, caption_rows + 1, palette)
   card
 }

@@ -4,7 +4,7 @@ import ./puzzle
 import ./studio { Width }
 
 fn sheets_of(group: Arrangement, wanted: [Wish]) -> List<Text> {
-  sheets(portrait.draw(group, 6, []), group, wanted).map(sheet => sheet.text())
+  sheets(portrait.draw(group, 6, []), group, wanted, :true_color).map(sheet => sheet.text())
 }
 
 test "a solved family's sheets have each print, with all of its faces" {
@@ -82,7 +82,8 @@ fn fair_captions(card: Str, group: Arrangement, faces: [Size]) -> List<Text> {
 
 // Returns whether the card says that the print counts.
 fn expect_honest_card(whole: Picture, group: Arrangement, order: Order) -> Bool {
-  [sheet] = sheets(whole, group, [:print(order)]) else panic("one print took two sheets")
+  [sheet] =
+    sheets(whole, group, [:print(order)], :true_color) else panic("one print took two sheets")
   card = sheet.text()
   expect fair_captions(card, group, order.faces).has(card.lines()[1].trim())
 
@@ -134,6 +135,11 @@ test "a print of someone's shoulders stops above the forehead in front of them" 
 test "a print that's refused for the baby's face has some of that face in it" {
   // The cut passes above the baby's eyes.
   group = arrange([(:mat, 0, :short, :bare), (:mat, 1, :baby, :bare), (:mat, 2, :short, :bare)])
-  card = sheets(lettered(group, 3), group, [:print(Order { title: "", faces: [0, 2] })])[0].text()
+  card = sheets(
+    lettered(group, 3),
+    group,
+    [:print(Order { title: "", faces: [0, 2] })],
+    :true_color,
+  )[0].text()
   expect card.contains("✗ B is in it") and card.contains(letter_of(1))
 }

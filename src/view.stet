@@ -1,4 +1,5 @@
 // Puts the page on the screen, and says what each key does.
+import colors { ColorSupport }
 import extra/term_ui as ui
 import extra/tui { Key }
 import ./app { App, Question }
@@ -14,7 +15,7 @@ const directions = [
 ]
 
 // This runs again after every key, so change the state only inside a handler.
-pub fn show(edit game: App) {
+pub fn show(edit game: App, palette: ColorSupport) {
   // App's claims are about its methods, so a key that began a new game would get around them.
   claim never uses App.new except [App.call_next_family]
 
@@ -25,18 +26,22 @@ pub fn show(edit game: App) {
     }
 
     ui.canvas((edit frame) => {
-      frame.put_frame((columns - page.columns) / 2, (rows - page.rows) / 2, page.draw(game))
+      frame.put_frame(
+        (columns - page.columns) / 2,
+        (rows - page.rows) / 2,
+        page.draw(game, palette),
+      )
     })
 
-    handle_keys(edit game)
+    handle_keys(edit game, palette)
   })
 }
 
-fn handle_keys(edit game: App) {
+fn handle_keys(edit game: App, palette: ColorSupport) {
   if game.question is some(question) { return handle_answer(edit game, question) }
   match game.screen {
     :studio => handle_studio_keys(edit game)
-    :prints(sheet) => handle_prints_keys(edit game, sheet)
+    :prints(sheet) => handle_prints_keys(edit game, sheet, palette)
     :help => if pressed('?') or ui.is_pressed(:escape) or pressed_space_or_enter() {
       game.screen = :studio
     }
@@ -89,10 +94,10 @@ fn handle_studio_keys(edit game: App) {
   if pressed('n') { game.call_next_family() }
 }
 
-fn handle_prints_keys(edit game: App, sheet: Size) {
+fn handle_prints_keys(edit game: App, sheet: Size, palette: ColorSupport) {
   if ui.is_pressed(:escape) { game.screen = :studio }
   if pressed('p') or pressed_space_or_enter() {
-    game.screen = if sheet + 1 < page.print_sheets(game).size {
+    game.screen = if sheet + 1 < page.print_sheets(game, palette).size {
       :prints(sheet + 1)
     } else {
       :studio

@@ -24,7 +24,7 @@ fn Player.press(edit self, keys: Str) -> Text { @frame_after(keys).text() }
 fn Player.frame_after(edit self, keys: Str) -> Frame {
   @session.send_keys(keys, uses_alt: false)
   edit game = @game
-  @session.render((edit provider) => with ui.View = edit provider { show(edit game) })
+  @session.render((edit provider) => with ui.View = edit provider { show(edit game, :true_color) })
 }
 
 // Returns the text on the screen once the window has this size.
@@ -241,7 +241,7 @@ test "p leafs through every print, and then goes back to the studio" {
   var player = Player.new(each(0..4), 6)
   studio_screen = player.press("")
   var seen = ""
-  for _ in page.print_sheets(player.game) { seen.add(player.press("p")) }
+  for _ in page.print_sheets(player.game, :true_color) { seen.add(player.press("p")) }
 
   expect player.press("p") == studio_screen
   for wish in player.game.sitting.puzzle.wishes {
@@ -256,7 +256,7 @@ fn expect_titles(seed: Int, number: Number, titles: [Str]) {
   expect listed == titles
 
   var sheets = ""
-  for _ in page.print_sheets(player.game) { sheets.add(player.press("p")) }
+  for _ in page.print_sheets(player.game, :true_color) { sheets.add(player.press("p")) }
 
   expect titles.all(title => sheets.count(title) == 1)
   expect titles.map(title => sheets.cut_text(title).0.size).is_sorted()
@@ -545,8 +545,9 @@ fn Duet.keys_to_lead(self, who: Int, to: Place) -> Text {
 fn Duet.see_prints(edit self) {
   if @model.asking is not none { return }
   (group, wanted) = (@model.shown(), @model.family.wishes)
+  whole = portrait.draw(group, @model.family.width, wanted)
   var sheets = ""
-  for sheet in prints.sheets(portrait.draw(group, @model.family.width, wanted), group, wanted) {
+  for sheet in prints.sheets(whole, group, wanted, :true_color) {
     screen = @player.press("p")
     expect screen.contains(sheet.text())
     sheets.add(screen)
