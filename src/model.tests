@@ -77,10 +77,13 @@ fn Model.step(edit self, right: Int, back: Int) {
   }
 }
 
+fn Model.press_q(edit self) {
+  if not @is_shot and not @history.is_empty() { @asking = :to_quit } else { @has_quit = true }
+}
+
 // Only q works there, and the answers to its question.
 pub fn Model.press_in_small_window(edit self, key: Char) {
-  if key == 'q' { @asking = none }
-  if key == 'q' or @asking == :to_quit { @press(key) }
+  if @asking == :to_quit { @press(key) } else if key == 'q' { @press_q() }
 }
 
 pub fn Model.press(edit self, key: Char) {
@@ -112,8 +115,7 @@ pub fn Model.press(edit self, key: Char) {
     }
     'a' if @is_shot => @shows_answer = not @shows_answer
     'n' if @is_shot => self = Model { ..Model.new(@seed, @number + 1), album: @album }
-    'q' if not @is_shot and not @history.is_empty() => @asking = :to_quit
-    'q' => @has_quit = true
+    'q' => @press_q()
     else => {}
   }
 }

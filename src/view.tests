@@ -640,6 +640,11 @@ test "a small window agrees with the model, whatever was going on when it shrank
   ])
 }
 
+test "the model agrees after q quits from under the shutter's question" {
+  window = SmallWindow { columns: 20, rows: 6 }
+  expect_model_agrees(0, 1, [:press(:shutter), :shrink_and_press(window, [:quit]), :see_prints])
+}
+
 // The first key comes right behind the resize, before the screen has been drawn again.
 fn expect_no_harm(take game: App, columns: Int, rows: Int, keys: [Char]) {
   var player = Player { game, session: ui.Session.new((80, 24)) }
