@@ -37,8 +37,9 @@ None.
   each is titled by its couple, with the grandparents' own child first: "Fanta and Karim".
 - Where a hidden head rises above the person in front, it's drawn as a dome of hair, or as headwear
   that comes down over the brow. It has no eyes, no skin, and nothing shaped like a forehead.
-- In 16 colors, until the shot, nobody's clothes or headwear have the backdrop's color, and nothing
-  but skin has skin's. So the backdrop is gray there, the bench is yellow, and nobody wears red.
+- In 16 colors, until the shot, nobody's clothes or headwear have the backdrop's color, and neither
+  they, the backdrop nor the bench have skin's. So the backdrop is gray there, the bench is yellow,
+  and nobody wears red.
 - A print takes in headwear and shoulders where it can do so without letting another face in.
 - A move is previewed, wishes and all, before it's made. Pressing s in the middle of one makes it.
 - The game asks before a shot that leaves a wish ungranted, and before q throws moves away.
