@@ -18,11 +18,15 @@ None.
 6. The drawing never lies, with or without colors: I can see a face exactly when the game says that
    it shows. A print that counts shows just the faces that were ordered, and one that's refused
    shows why.
-7. A family stays, and its answer is a secret, until its shot is taken.
+7. A family stays, and its answer is a secret, until its shot is taken. Until then, asking the
+   assistant gives away only one move and how many remain, though those moves may lead to the answer.
 8. Whatever the size of the window, q never throws moves away without asking, and no shot is taken
    that I can't see.
 9. No two prints of one family have the same title.
 10. A seed brings the same people, places, wishes and answer as it always has.
+11. From any arrangement, following the hints reaches a perfect portrait in no more moves than the
+    assistant said. Asking never moves anyone by itself.
+12. A portrait that had a hint never passes for one that had none.
 
 ## Other rules that a player would notice
 - The rows from the camera back are the mat, the bench, the floor and the step. Anyone may be put in
@@ -46,5 +50,22 @@ None.
 - In a window smaller than 80 by 24, only q works, and y, n or Esc to answer it. Its question stays
   through a resize, and can be read whole at 20 by 6. "Take the picture?" waits for the window to
   grow, unless q puts its own question in its place.
+- i calls off any move that's being tried, and previews a hint as a move that's being tried. Whenever
+  that person is led to that place, until a move is made or undone, the status lines give the hint,
+  even if a wish is selected. If it loses any wish that's granted, they say that it's only for now.
+- A hint's number is 1 or 2 whenever so few moves would do, and never more than the fewest moves to
+  the family's own answer. It falls when the hinted move is made, even by hand. After other moves or
+  an undo, the assistant starts from where everyone then is.
+- A hint comes within a second, and the same seed and keys give the same hints.
+- A hint counts when it's shown, even if it's declined or undone. Asking again before a move is made
+  or undone repeats it, and doesn't count. The studio screen shows the family's count, once it has
+  one, and the tally says how many perfect portraits had any, if some did.
+- If every wish is granted, i only says that nobody needs to move, or after the shot that nobody
+  needed to. That isn't a hint, and it's said until the next key, even if a wish is selected.
+- After an imperfect shot, i shows in color the perfect portrait that the hints would have led to,
+  and how many moves away it was. A star follows the name of everyone whose place differs from the
+  photograph, so the cursor has no brackets there. i again returns to the photograph, and a and i
+  each work from the other's view. None of that is a hint.
+- i does nothing on the help or the prints, or during a question.
 - People smile when every wish that names them is granted.
 - Families keep coming until the player quits. Nothing is saved.
