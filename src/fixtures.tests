@@ -15,3 +15,39 @@ pub fn arrange(entries: [Entry]) -> Arrangement {
 
   group
 }
+
+// The same people, placed as in a plan that has a line for each row, from the step to the mat.
+pub fn as_planned(family: Arrangement, plan: Str) -> Arrangement {
+  var group = copy family
+  for line, names in plan.lines() {
+    for column, name in names.words().list() {
+      who = group.sitters.find_where(sitter => sitter.person.name == name) else continue
+      group.swap(group.sitters[who].place, Place { row: Row.all[3 - line], column: Column(column) })
+    }
+  }
+
+  group
+}
+
+// The only perfect portrait that's two moves from how the first family of seed 9 arrives.
+pub const two_moves_on = """
+  Oumou   ·     ·
+  ·       ·     Fanta
+  Drissa  Inna  Moussa
+  Assa    Adja  ·
+  """
+
+// The sixth family of seed 1960, which is perfect once Inna and Siaka swap.
+pub const nearly_perfect = """
+  Fanta  ·       Adama  Sali   ·       Sidi
+  ·      ·       ·      Rokia  Sira    ·
+  Boua   Mariam  Assa   Kadia  Seydou  Karim
+  Diaba  Sekou   Safi   Coura  Inna    Siaka
+  """
+
+pub fn after_moves(start: Arrangement, moves: [(Place, Place)]) -> Arrangement {
+  var group = copy start
+  for (from, to) in moves { group.swap(from, to) }
+
+  group
+}

@@ -95,6 +95,11 @@ pub fn count_granted(wishes: [Wish], group: Arrangement) -> Size {
   wishes.count(wish => wish.is_granted(group))
 }
 
+// Counts the wishes that were granted before and no longer are, whatever is gained besides.
+pub fn count_lost(wishes: [Wish], before: Arrangement, after: Arrangement) -> Size {
+  wishes.count(wish => wish.is_granted(before) and not wish.is_granted(after))
+}
+
 pub fn hidden_faces(group: Arrangement) -> List<Size> {
   var hidden = List<Size>()
   for who in 0..group.sitters.size {
