@@ -1,5 +1,8 @@
 // Short ways for tests to build an arrangement.
+import random
 import ./people { Headwear, Height, Person }
+import ./puzzle { Puzzle }
+import ./search
 import ./studio { Arrangement, Column, Place, Row }
 
 pub type Entry = (Row, Column, Height, Headwear)
@@ -50,4 +53,43 @@ pub fn after_moves(start: Arrangement, moves: [(Place, Place)]) -> Arrangement {
   for (from, to) in moves { group.swap(from, to) }
 
   group
+}
+
+pub fn is_perfect(family: Puzzle, group: Arrangement) -> Bool {
+  family.wishes.all(wish => wish.is_granted(group))
+}
+
+// Makes this many moves at random, in the family's columns.
+pub fn muddled(family: Puzzle, start: Arrangement, moves: Int, seed: Int) -> Arrangement {
+  var group = copy start, rng = random.new(seed)
+  places = search.all_places(family.width)
+  for _ in 0..moves {
+    group.swap(group.sitters[rng.below(group.sitters.size)].place, places[rng.below(places.size)])
+  }
+
+  group
+}
+
+// Returns the fewest moves to a perfect portrait, if that's two at most, by trying every one.
+pub fn fewest_up_to_two(family: Puzzle, start: Arrangement) -> Int? {
+  if is_perfect(family, start) { return 0 }
+  var group = copy start, moves = List<(Place, Place)>(), fewest: Int? = none
+  places = search.all_places(family.width)
+  for at, a in places { moves.append(places[..at].map(b => (a, b))) }
+
+  backward = family.wishes.reversed()  // This only saves time.
+  for (a, b) in moves {
+    group.swap(a, b)
+    if is_perfect(family, group) { return 1 }
+    for (c, d) in moves {
+      if fewest is not none { break }
+      group.swap(c, d)
+      if backward.all(wish => wish.is_granted(group)) { fewest = 2 }
+      group.swap(c, d)
+    }
+
+    group.swap(a, b)
+  }
+
+  fewest
 }
