@@ -1,0 +1,62 @@
+import ./fixtures { after_moves, as_planned, fewest_up_to_two, is_perfect, muddled }
+
+type EarlyNumber = Int where 1 <= it <= 6
+
+// Asks afresh after each move, as a player does.
+fn expect_hints_lead_there(family: Puzzle, take group: Arrangement, take advice: Advice) {
+  promised = copy advice.portrait()
+  expect advice.moves_left() == route.distance(group, promised)
+  for left in reverse 1..=advice.moves_left() {
+    hint = advice.hint() else panic("the hints ran out")
+    expect hint.moves_left == left and left <= route.distance(group, family.answer())
+    expect fewest_up_to_two(family, group) == if left <= 2 { left } else { none }
+    expect group.who_is_at(hint.from) is not none and hint.to.column < family.width
+    group.swap(hint.from, hint.to)
+    advice = advise(family, group, advice)
+  }
+
+  expect advice.hint() is none and group == promised and is_perfect(family, group)
+}
+
+test "from anywhere, the hints count down to the portrait that was promised" (
+  seed: u8,
+  number: EarlyNumber,
+  moves: u8,
+) {
+  set_time_limit(120s)
+  family = puzzle.generate(seed, number)
+  start = muddled(family, family.answer(), moves, seed)
+  expect_hints_lead_there(family, start, advise(family, start, none))
+}
+
+test "a way that passes near another perfect portrait has a shortcut" {
+  family = puzzle.generate(1960, 6)
+  near = as_planned(family.arrival, fixtures.nearly_perfect)
+  direct = approve(family, near, family.answer()) else panic("the answer is perfect")
+  end = direct.shortcut(family) else panic("it has none")
+  expect is_perfect(family, end) and route.distance(near, end) <= 3
+}
+
+test "after a move of the player's own, the way starts there, and is one longer at most" (
+  seed: u8,
+) {
+  set_time_limit(120s)
+  family = puzzle.generate(seed, 3)
+  first = advise(family, family.arrival, none)
+  group = muddled(family, family.arrival, 1, seed)
+  second = advise(family, group, first)
+  expect second.moves_left() <= first.moves_left() + 1
+  expect_hints_lead_there(family, group, second)
+}
+
+test "a portrait isn't approved if it's flawed, out of reach or of other people" {
+  family = puzzle.generate(9, 1)
+  expect approve(family, family.arrival, family.answer()) is not none
+  expect approve(family, family.arrival, family.arrival) is none
+  expect approve(family, puzzle.generate(10, 1).arrival, family.answer()) is none
+
+  shift =
+    family.answer().sitters.map(it => (it.place, Place { ..it.place, column: it.place.column + 3 }))
+  shifted = after_moves(family.answer(), shift)
+  expect is_perfect(family, shifted) and approve(family, family.arrival, shifted) is none
+}
