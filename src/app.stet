@@ -1,5 +1,6 @@
 // The state of the game, and what the player can do to it. This module knows nothing about the
 // screen.
+import ./assistant { Advice, Hint }
 import ./family
 import ./puzzle { Number }
 import ./sitting { Sitting }
@@ -25,6 +26,12 @@ pub type App {
   pub question: Question? = none,
   // Whether the family's own arrangement is shown in place of the photograph.
   pub readonly shows_answer: Bool = false,
+  // The assistant's latest advice. It's private, since the player is told only a move at a time.
+  advice: Advice? = none,
+  // The last hint that was given, until a move is made or undone.
+  pub readonly hint: Hint? = none,
+  // Whether the last key asked the assistant, whose reply then comes before anything else.
+  pub has_just_asked: Bool = false,
   // How many portraits have been taken, and how many of them granted every wish.
   pub readonly shots: Int = 0,
   pub readonly perfect_shots: Int = 0,
@@ -142,6 +149,7 @@ pub fn App.pick_or_place(edit self) {
 
   if @leading_from.take() is some(from) {
     @sitting.swap(from, @cursor)
+    if from != @cursor { @hint = none }
   } else if not @sitting.is_shot and @sitting.group.who_is_at(@cursor) is not none {
     @leading_from = @cursor
   }
@@ -168,7 +176,26 @@ pub fn App.undo(edit self) {
   }
 
   if @leading_from is not none { return @cancel() }
-  if @sitting.undo() is some(from) { @cursor = from }
+  if @sitting.undo() is some(from) { (@cursor, @hint) = (from, none) }
+}
+
+// Calls off the move that's being tried, and tries the one that the assistant suggests, if any.
+pub fn App.ask_assistant(edit self) {
+  if @sitting.is_shot { return }
+  if @leading_from is not none { @cancel() }
+  @has_just_asked = true
+  if @sitting.is_perfect() { return }
+
+  advice = assistant.advise(@sitting.puzzle, @sitting.group, @advice)
+  hint = advice.hint() else panic("someone has to move")
+  if @sitting.group.who_is_at(hint.from) is none { panic("a hint leads someone") }
+  (@advice, @hint, @leading_from, @cursor) = (advice, hint, hint.from, hint.to)
+}
+
+// Returns the hint if it's the move that's being tried.
+pub fn App.hint_on_show(self) -> Hint? {
+  hint = try @hint
+  if @leading_from == hint.from and @cursor == hint.to { hint } else { none }
 }
 
 // Steps through the wishes, with a stop at none of them between the last and the first.

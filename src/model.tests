@@ -1,5 +1,7 @@
 // A plain model of the game, written from README.md's keys and NOTES.md. It shares the making of
-// puzzles and the judging of wishes with the real one, but nothing about moves, undo or the score.
+// puzzles and the judging of wishes with the real one, and the choice of hints, but nothing about
+// moves, undo or the score.
+import ./assistant { Advice }
 import ./puzzle { Number, Puzzle }
 import ./studio { Arrangement, Column, Place, Row }
 
@@ -20,6 +22,10 @@ pub data Model {
   // The position of the wish that's being looked at, or -1.
   selected: Int = -1,
   asking: Asking? = none,
+  advice: Advice? = none,
+  // Whether there has been a hint since the last move or undo.
+  has_hint: Bool = false,
+  last_key: Char = ' ',
   is_shot: Bool = false,
   shows_answer: Bool = false,
   // Whether each portrait so far was perfect.
@@ -60,7 +66,11 @@ fn Model.is_perfect(self) -> Bool {
 
 fn Model.place(edit self) {
   from = @picked else return
-  if from != @cursor { @history.push(Snapshot { places: @places, cursor: from }) }
+  if from != @cursor {
+    @history.push(Snapshot { places: @places, cursor: from })
+    @has_hint = false
+  }
+
   @places = @places_if_placed()
   @picked = none
 }
@@ -68,6 +78,14 @@ fn Model.place(edit self) {
 fn Model.shoot(edit self) {
   @album.push(@is_perfect())
   (@is_shot, @selected) = (true, -1)
+}
+
+fn Model.ask(edit self) {
+  if @picked is some(from) { (@cursor, @picked) = (from, none) }
+  if @is_perfect() { return }
+  @advice = assistant.advise(@family, @shown(), @advice)
+  hint = @advice?.hint() else panic("there's no hint")
+  (@picked, @cursor, @has_hint) = (hint.from, hint.to, true)
 }
 
 fn Model.step(edit self, right: Int, back: Int) {
@@ -96,6 +114,7 @@ pub fn Model.press(edit self, key: Char) {
     return
   }
 
+  @last_key = key
   match key {
     'h' => @step(-1, 0)
     'l' => @step(1, 0)
@@ -107,12 +126,13 @@ pub fn Model.press(edit self, key: Char) {
     '\x1b' => @selected = -1
     '\t' => @selected = if @selected + 1 < @family.wishes.size { @selected + 1 } else { -1 }
     'u' if not @is_shot => if @history.pop() is some(before) {
-      (@places, @cursor) = (before.places, before.cursor)
+      (@places, @cursor, @has_hint) = (before.places, before.cursor, false)
     }
     's' if not @is_shot => {
       @place()
       if @is_perfect() { @shoot() } else { @asking = :to_shoot }
     }
+    'i' if not @is_shot => @ask()
     'a' if @is_shot => @shows_answer = not @shows_answer
     'n' if @is_shot => self = Model { ..Model.new(@seed, @number + 1), album: @album }
     'q' => @press_q()

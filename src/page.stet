@@ -2,6 +2,7 @@
 import colors { ColorSupport }
 import extra/tui { Frame, Run, Style }
 import ./app { App, Question }
+import ./assistant { Hint }
 import ./crop
 import ./picture { Picture }
 import ./plan
@@ -9,6 +10,7 @@ import ./portrait
 import ./prints
 import ./studio { Arrangement }
 import ./wish_list
+import ./wishes
 import ./words
 
 // The game is laid out on a page of this size, in the middle of the terminal.
@@ -45,6 +47,7 @@ const how_to_play = """
   Arrows or h j k l   move over the seating plan
   Space or Enter      pick someone, then place them or swap them with another
   Esc, u              call off a move, undo one
+  i                   ask the assistant for a hint, which Space then takes
   Tab, Shift-Tab      look at each wish, and at where a print would be cut
   p                   see the prints cut out
   s                   shoot; then a shows an answer, and n calls the next family
@@ -152,9 +155,14 @@ pub fn small_window(game: App, height: Size) -> List<Run> {
   ]
 }
 
-// Explains the selected wish, or else how the shot came out, or who is at the cursor.
+// Gives the assistant's reply, or else explains the selected wish, or how the shot came out, or who
+// is at the cursor.
 fn draw_status(edit frame: Frame, game: App, group: Arrangement) {
-  (about, verdict, is_well) = if game.selected_wish() is some(wish) {
+  (about, verdict, is_well) = if game.hint_on_show() is some(hint) {
+    (suggestion(game, hint, group), moves_remaining(hint), true)
+  } else if game.has_just_asked and game.sitting.is_perfect() {
+    ("The assistant says that nobody needs to move.", "Press s to take the picture.", true)
+  } else if game.selected_wish() is some(wish) {
     (words.meaning(wish, group), words.verdict(wish, group), wish.is_granted(group))
   } else if game.shows_answer {
     ("This is how the family had pictured it.", "Other arrangements may work too.", true)
@@ -173,6 +181,22 @@ fn draw_status(edit frame: Frame, game: App, group: Arrangement) {
   frame.put(0, status_top + 1, verdict, if is_well { wish_list.granted } else { wish_list.refused })
 }
 
+fn suggestion(game: App, hint: Hint, after: Arrangement) -> Text {
+  before = game.sitting.group
+  caveat = match wishes.count_lost(game.sitting.puzzle.wishes, before, after) {
+    0 => ""
+    1 => " It loses a wish, only for now."
+    else => " It loses wishes, only for now."
+  }
+
+  "Hint: {words.move(before, hint.from, hint.to)}{caveat}"
+}
+
+fn moves_remaining(hint: Hint) -> Text {
+  count = hint.moves_left.with_noun("move remains", "moves remain")
+  "{count} to a perfect portrait, this one included."
+}
+
 fn reaction(game: App) -> Text {
   family = "The {game.sitting.puzzle.surname} family"
   match game.sitting.ungranted() {
@@ -185,7 +209,7 @@ fn reaction(game: App) -> Text {
 fn key_help(game: App) -> Str {
   if game.question is not none { return answers }
   if game.leading_from is not none {
-    return "Arrows try a place  Space place or swap  Esc go back"
+    return "Arrows try a place  Space place or swap  Esc go back  i hint"
   }
 
   if game.shows_answer {
@@ -196,5 +220,5 @@ fn key_help(game: App) -> Str {
     return "n next family  p prints  a answer  Tab wishes  q quit"
   }
 
-  "Arrows move  Space pick  Tab wishes  p prints  u undo  s shoot  ? help  q quit"
+  "←↑↓→  Space pick  Tab wishes  p prints  u undo  i hint  s shoot  ? help  q quit"
 }

@@ -76,6 +76,11 @@ fn pressed(letter: Char) -> Bool { ui.is_pressed(:char(letter)) }
 fn pressed_space_or_enter() -> Bool { pressed(' ') or ui.is_pressed(:enter) }
 
 fn handle_studio_keys(edit game: App) {
+  ui.intercept_keys(_ => {
+    game.has_just_asked = false
+    false
+  })
+
   for direction in directions {
     if ui.is_pressed(direction.arrow) or pressed(direction.letter) {
       game.move_cursor(direction.right, direction.back)
@@ -87,6 +92,7 @@ fn handle_studio_keys(edit game: App) {
   if ui.is_pressed(:tab) { game.select_next(1) }
   if ui.is_pressed(:tab, mods: :shift) { game.select_next(-1) }
   if pressed('u') { game.undo() }
+  if pressed('i') { game.ask_assistant() }
   if pressed('p') { game.screen = :prints(0) }
   if pressed('?') { game.screen = :help }
   if pressed('s') { game.reach_for_shutter() }

@@ -2,6 +2,7 @@
 import extra/tui { Frame }
 import ./crop
 import ./faces { face_area, text_of }
+import ./fixtures { as_planned }
 import ./model { Model }
 import ./portrait
 import ./prints
@@ -78,7 +79,7 @@ test "a move is shown while it's tried, and Esc or u calls it off" {
 test "a window that's too small says so, and takes no key but q" {
   var player = Player.new(1, 1)
   player.session.resize(each((79, 24), (80, 23)))
-  expect player.press("l ks").contains("at least 80 by 24") and player.game == App.new(1, 1)
+  expect player.press("l ksi").contains("at least 80 by 24") and player.game == App.new(1, 1)
   _ = player.press("q")
   expect player.session.has_quit()
 }
@@ -348,7 +349,7 @@ test "? shows how to play, and changes nothing" {
   before = player.press("")
   expect before.contains("? help  q quit")
   expect player.press("?").contains("Every family can be given all that it wishes for.")
-  expect player.press("lsy" + each("?", " ", escape)) == before
+  expect player.press("lisy" + each("?", " ", escape)) == before
 }
 
 // Returns the text in these columns of one line of the screen.
@@ -409,6 +410,14 @@ fn expect_status_of(model: Model, screen: Str) {
     expect about.contains("leave {missing.with_noun("wish", "wishes")} ungranted")
   } else if model.asking is some(:to_quit) {
     expect verdict.trim() == "Close the studio?"
+  } else if model.has_hint
+      and model.advice?.hint() is some(hint)
+      and model.picked == hint.from
+      and model.cursor == hint.to {
+    expect_hint_of(model, about)
+    expect verdict.starts_with("{hint.moves_left} move")
+  } else if model.last_key == 'i' and not model.is_shot {
+    expect missing == 0 and about.contains("nobody needs to move")
   } else if wanted.get(model.selected) is some(wish) {
     expect about.trim() == words.meaning(wish, group)
     expect verdict.trim() == words.verdict(wish, group)
@@ -433,6 +442,23 @@ fn expect_status_of(model: Model, screen: Str) {
     expect cells(screen, area.top, left + area.left, 1) is "┏" | "►"
     expect cells(screen, area.bottom - 1, left + area.right - 1, 1) is "┛" | "◄"
   }
+}
+
+// It names just those who would move, and owns up to any wish that would be lost.
+fn expect_hint_of(model: Model, about: Str) {
+  (before, after) = (Model { ..model, picked: none }.shown(), model.shown())
+  var movers = 0
+  for who, sitter in after.sitters {
+    expect has_whole(about, sitter.person.name) == (sitter.place != model.places[who])
+    if sitter.place != model.places[who] { movers += 1 }
+  }
+
+  nth = ["first", "second", "third", "fourth", "fifth", "sixth"][model.cursor.column]
+  expect about.contains(
+    if movers == 2 { " swap." } else { "{model.cursor.row.name}'s {nth} place." }
+  )
+  expect about.contains("only for now.")
+    == model.family.wishes.any(wish => wish.is_granted(before) and not wish.is_granted(after))
 }
 
 // Until the shot, the pointers are on each side of the face of whoever is at the cursor.
@@ -463,6 +489,7 @@ table Stroke | keys: Str {
   shoot      | "sy"
   no_or_next | "n"
   answer     | "a"
+  assistant  | "i"
   quit       | "q"
 }
 
@@ -477,6 +504,7 @@ type Step =
   | press(Stroke)
   | lead(who: u8, to: Place)
   | move(who: u8, to: Place)
+  | take_hint
   | solve
   | see_prints
   | shrink_and_press(SmallWindow, FewStrokes)
@@ -554,6 +582,7 @@ fn Duet.see_prints(edit self) {
   }
 
   _ = @player.press("p")
+  @model.press('p')
   orders = wanted.filter(wish => wish is :print(_))
   expect sheets.count("✓") == orders.count(wish => wish.is_granted(group))
   expect sheets.count("✓") + sheets.count("✗") == orders.size
@@ -568,6 +597,7 @@ fn expect_model_agrees(seed: Int, number: Number, steps: [Step]) {
       :press(stroke) => duet.press(stroke.keys)
       :lead(who, to) => duet.press(duet.keys_to_lead(who, to))
       :move(who, to) => duet.press(duet.keys_to_lead(who, to) + " ")
+      :take_hint => for key in ["i", " "] { duet.press(key) }
       :solve => for who, sitter in copy duet.model.family.answer().sitters {
         duet.press(duet.keys_to_lead(who, sitter.place) + " ")
       }
@@ -689,4 +719,144 @@ test "the photograph is developed, but the studio and the answer are in color" {
   expect is_in_color(player.frame_after(""))
   expect not is_in_color(player.frame_after("sy"))
   expect is_in_color(player.frame_after("a"))
+}
+
+fn Player.is_as_arrived(self) -> Bool { @game.preview() == @game.sitting.puzzle.arrival }
+
+// Returns the screen once everyone has been led to their place in this plan.
+fn Player.arrange(edit self, plan: Str) -> Text {
+  for who, sitter in as_planned(@game.sitting.group, plan).sitters {
+    _ = @press("{keys_to(@place_of(who))} {keys_to(sitter.place)} ")
+  }
+
+  @press("")
+}
+
+fn suggests_swap(screen: Str, a: Str, b: Str) -> Bool {
+  screen.contains("Hint: {a} and {b} swap.") or screen.contains("Hint: {b} and {a} swap.")
+}
+
+fn moves_remaining(screen: Str) -> Int? { screen.lines()[22].cut_text(" move").0.to_int() }
+
+// Which of its two moves the first family of seed 9 is being told to make.
+fn hinted(screen: Str) -> Str {
+  if screen.contains("Hint: Adja goes to the mat's second place.") { return "Adja" }
+  expect suggests_swap(screen, "Oumou", "Moussa")
+  "Oumou"
+}
+
+test "i previews each of the two moves that are needed, and s then takes the picture" {
+  var player = Player.new(9, 1)
+  first = player.press("i")
+  expect first.contains("2 moves remain to a perfect portrait, this one included.")
+  expect not player.is_as_arrived() and player.game.sitting.moves.is_empty()
+
+  second = player.press(" i")
+  expect hinted(second) != hinted(first) and second.contains("1 move remains")
+  expect player.press("s").contains("Perfect portraits so far: 1 of 1")
+  expect player.game.preview() == as_planned(player.game.preview(), fixtures.two_moves_on)
+}
+
+test "a hint can be declined, repeated, made and undone" {
+  var player = Player.new(9, 1)
+  first = player.press("i")
+  expect not player.press(escape).contains("Hint:") and player.is_as_arrived()
+  expect player.press("i") == first and player.press("i") == first
+  _ = player.press(" u")
+  expect player.is_as_arrived() and moves_remaining(player.press("i")) == 2
+}
+
+test "a hint is given over a selected wish, and the arrows lead that person elsewhere" {
+  var player = Player.new(9, 1)
+  expect moves_remaining(player.press("\ti")) == 2
+  hint = player.game.hint else panic("there's no hint")
+  screen = player.press(if hint.to.column == 0 { "l" } else { "h" })
+  expect player.game.leading_from == hint.from and player.game.cursor != hint.to
+  expect not screen.contains("Hint:") and screen.contains("Nobody's head or headwear may")
+}
+
+test "once every wish is granted, nobody needs to move, and that's said until the next key" {
+  var player = Player.new(9, 1)
+  _ = player.arrange(fixtures.two_moves_on)
+  before = player.press("hhjjj" + each("", "\t"))
+  screen = player.press(each("i", "ii", " ki"))
+  expect screen.contains("nobody needs to move") and not screen.contains("Hint:")
+  expect player.press("") == screen and player.press("h") == before
+}
+
+test "i calls off the move that's being tried, and makes none" {
+  var player = Player.new(9, 1)
+  expect player.press(" k").contains("«Inna»")
+  screen = player.press("i")
+  expect screen == Player.new(9, 1).press("i") and moves_remaining(screen) == 2
+  _ = player.press(escape + "q")
+  expect player.session.has_quit()
+}
+
+test "i does nothing on the help or the prints, or during a question" {
+  var player = Player.after_one_move()
+  screen = player.press(each("?", "p", "s", "q"))
+  before = copy player.game
+  expect player.press("i") == screen and player.game == before
+}
+
+test "the help and the line of keys mention i" {
+  var player = Player.new(9, 1)
+  expect player.press(each("", " ")).lines()[23].contains("  i hint")
+  expect player.press("?").contains("ask the assistant")
+}
+
+test "a hint builds on my work, though the answer is 17 moves away" {
+  var player = Player.new(1960, 6)
+  expect player.arrange(fixtures.nearly_perfect).contains("12 of 13 wishes granted")
+  screen = player.press("i")
+  expect suggests_swap(screen, "Inna", "Siaka") and moves_remaining(screen) == 1
+
+  (adama, diaba) = (Place { row: :step, column: 2 }, Place { row: :mat, column: 0 })
+  later = player.press("{escape}{keys_to(adama)} {keys_to(diaba)} i")
+  expect suggests_swap(later, "Inna", "Siaka") or suggests_swap(later, "Adama", "Diaba")
+  expect moves_remaining(later) == 2
+}
+
+// Presses i and Space until the portrait is perfect, and returns the screen that each hint was on.
+fn Player.follow_hints(edit self) -> List<Text> {
+  var screens = List<Text>()
+  while not @game.sitting.is_perfect() {
+    screen = @press("i")
+    left = moves_remaining(screen) else panic("there's no hint in {screen}")
+    if screens.last() is some(last) { expect moves_remaining(last) == left + 1 }
+    screens.push(screen)
+    _ = @press(" ")
+  }
+
+  screens
+}
+
+test "hints lead the largest family to a perfect portrait, the same way every time" {
+  set_time_limit(120s)
+  var player = Player.new(1960, 6)
+  screens = player.follow_hints()
+  expect moves_remaining(screens[0]) == screens.size and screens.size <= 15
+  expect player.press("").contains("13 of 13 wishes granted")
+  expect Player.new(1960, 6).follow_hints() == screens
+}
+
+test "the number falls if the hinted move is made by hand, from its other end" {
+  set_time_limit(120s)
+  var player = Player.new(1960, 3)
+  var left = moves_remaining(player.press("i")) else panic("there's no hint")
+  while left > 1 {
+    hint = player.game.hint else panic("there's no hint")
+    is_swap = player.game.sitting.group.who_is_at(hint.to) is not none
+    (from, to) = if is_swap { (hint.to, hint.from) } else { (hint.from, hint.to) }
+    left -= 1
+    expect moves_remaining(player.press("{escape}{keys_to(from)} {keys_to(to)} i")) == left
+  }
+}
+
+test "the model agrees with each hint, down to the last" {
+  set_time_limit(120s)
+  var steps: List<Step> = [:press(:tab)]
+  steps.grow_by(16, :take_hint)
+  expect_model_agrees(1960, each(1, 3, 6), steps)
 }
