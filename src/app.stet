@@ -30,11 +30,15 @@ pub type App {
   advice: Advice? = none,
   // The last hint that was given, until a move is made or undone.
   pub readonly hint: Hint? = none,
+  // How many hints this family has had.
+  pub readonly hints: Int = 0,
   // Whether the last key asked the assistant, whose reply then comes before anything else.
   pub has_just_asked: Bool = false,
-  // How many portraits have been taken, and how many of them granted every wish.
+  // How many portraits have been taken, how many of them granted every wish, and how many of those
+  // had a hint.
   pub readonly shots: Int = 0,
   pub readonly perfect_shots: Int = 0,
+  pub readonly helped_shots: Int = 0,
 }
   // No move is tried out on a photograph, and the answer is a secret until there is one.
   claim if @sitting.is_shot { @leading_from is none } else { not @shows_answer }
@@ -189,6 +193,7 @@ pub fn App.ask_assistant(edit self) {
   advice = assistant.advise(@sitting.puzzle, @sitting.group, @advice)
   hint = advice.hint() else panic("someone has to move")
   if @sitting.group.who_is_at(hint.from) is none { panic("a hint leads someone") }
+  if @hint is none { @hints += 1 }
   (@advice, @hint, @leading_from, @cursor) = (advice, hint, hint.from, hint.to)
 }
 
@@ -237,7 +242,10 @@ pub fn App.shoot(edit self) {
   @selected = none
   @sitting.shoot()
   @shots += 1
-  if @sitting.is_perfect() { @perfect_shots += 1 }
+  if @sitting.is_perfect() {
+    @perfect_shots += 1
+    if @hints > 0 { @helped_shots += 1 }
+  }
 }
 
 pub fn App.toggle_answer(edit self) {
@@ -255,7 +263,7 @@ pub fn App.call_next_family(edit self) {
   }
 
   if not @sitting.is_shot { return }
-  self = App { ..App.new(@seed, @number + 1), shots: @shots, perfect_shots: @perfect_shots }
+  self = App { ..App.new(@seed, @number + 1), shots: @shots, perfect_shots: @perfect_shots, helped_shots: @helped_shots }
 }
 
 pub fn App.has_work_to_lose(self) -> Bool { not @sitting.is_shot and not @sitting.moves.is_empty() }

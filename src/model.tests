@@ -10,6 +10,8 @@ pub type Asking = to_shoot | to_quit
 // Undo goes back to one of these.
 pub data Snapshot { places: List<Place>, cursor: Place }
 
+pub data Photograph { is_perfect: Bool, hints: Int }
+
 pub data Model {
   seed: Int,
   number: Number,
@@ -25,11 +27,11 @@ pub data Model {
   advice: Advice? = none,
   // Whether there has been a hint since the last move or undo.
   has_hint: Bool = false,
+  hints: Int = 0,
   last_key: Char = ' ',
   is_shot: Bool = false,
   shows_answer: Bool = false,
-  // Whether each portrait so far was perfect.
-  album: List<Bool> = [],
+  album: List<Photograph> = [],
   has_quit: Bool = false,
 }
 
@@ -76,7 +78,7 @@ fn Model.place(edit self) {
 }
 
 fn Model.shoot(edit self) {
-  @album.push(@is_perfect())
+  @album.push(Photograph { is_perfect: @is_perfect(), hints: @hints })
   (@is_shot, @selected) = (true, -1)
 }
 
@@ -85,6 +87,7 @@ fn Model.ask(edit self) {
   if @is_perfect() { return }
   @advice = assistant.advise(@family, @shown(), @advice)
   hint = @advice?.hint() else panic("there's no hint")
+  if not @has_hint { @hints += 1 }
   (@picked, @cursor, @has_hint) = (hint.from, hint.to, true)
 }
 

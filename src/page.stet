@@ -167,8 +167,7 @@ fn draw_status(edit frame: Frame, game: App, group: Arrangement) {
   } else if game.shows_answer {
     ("This is how the family had pictured it.", "Other arrangements may work too.", true)
   } else if game.sitting.is_shot {
-    tally = "Perfect portraits so far: {game.perfect_shots} of {game.shots}."
-    (reaction(game), tally, game.sitting.is_perfect())
+    (reaction(game), tally(game), game.sitting.is_perfect())
   } else if game.sitting.is_perfect() and game.leading_from is none {
     ("Every wish is granted. Nobody move!", "Press s to take the picture.", true)
   } else if group.who_is_at(game.cursor) is some(who) {
@@ -195,6 +194,11 @@ fn suggestion(game: App, hint: Hint, after: Arrangement) -> Text {
 fn moves_remaining(hint: Hint) -> Text {
   count = hint.moves_left.with_noun("move remains", "moves remain")
   "{count} to a perfect portrait, this one included."
+}
+
+fn tally(game: App) -> Text {
+  helped = if game.helped_shots > 0 { ", {game.helped_shots} with help" } else { "" }
+  "Perfect portraits so far: {game.perfect_shots} of {game.shots}{helped}."
 }
 
 fn reaction(game: App) -> Text {

@@ -362,6 +362,8 @@ fn cells(screen: Str, line: Int, left: Int, count: Int) -> Text {
   text
 }
 
+fn hints_shown(screen: Str) -> Text { cells(screen, 2, 51, 29).trim() }
+
 fn studio_left(model: Model) -> Int { 6 + (6 - model.family.width) * 7 / 2 }
 
 // The plan, the portrait and the ticks all have to tell of the model's arrangement.
@@ -387,6 +389,12 @@ fn expect_screen_of(model: Model, screen: Str) {
   expect ticks.map(tick => tick == "✓") == granted
   expect cells(screen, 1, 51, 29).trim()
     == "{granted.count(it => it)} of {wanted.size} wishes granted"
+  expect hints_shown(screen) == match model.hints {
+    0 => ""
+    1 => "1 hint"
+    else => "{model.hints} hints"
+  }
+
   expect cells(screen, 20, 51, 29).trim() == "Family {model.number}, seed {model.seed}"
 }
 
@@ -425,7 +433,7 @@ fn expect_status_of(model: Model, screen: Str) {
     expect about.contains("how the family had pictured it")
   } else if model.is_shot {
     expect about.contains("thanks you") == (missing == 0)
-    expect verdict.contains("so far: {model.album.count(it => it)} of {model.album.size}.")
+    expect verdict.trim() == tally_of(model)
   } else if missing == 0 and model.picked is none {
     expect verdict.contains("Press s")
   } else if group.who_is_at(model.cursor) is some(who) {
@@ -442,6 +450,13 @@ fn expect_status_of(model: Model, screen: Str) {
     expect cells(screen, area.top, left + area.left, 1) is "┏" | "►"
     expect cells(screen, area.bottom - 1, left + area.right - 1, 1) is "┛" | "◄"
   }
+}
+
+fn tally_of(model: Model) -> Text {
+  perfect = model.album.filter(it => it.is_perfect)
+  so_far = "Perfect portraits so far: {perfect.size} of {model.album.size}"
+  helped = perfect.count(it => it.hints > 0)
+  if helped == 0 { "{so_far}." } else { "{so_far}, {helped} with help." }
 }
 
 // It names just those who would move, and owns up to any wish that would be lost.
@@ -753,17 +768,47 @@ test "i previews each of the two moves that are needed, and s then takes the pic
 
   second = player.press(" i")
   expect hinted(second) != hinted(first) and second.contains("1 move remains")
-  expect player.press("s").contains("Perfect portraits so far: 1 of 1")
+  expect hints_shown(second) == "2 hints"
+  expect player.press("s").contains("Perfect portraits so far: 1 of 1, 1 with help.")
   expect player.game.preview() == as_planned(player.game.preview(), fixtures.two_moves_on)
+
+  // The next family starts with none, and only a perfect portrait counts as helped.
+  expect hints_shown(player.press("n")) == ""
+  expect player.press("i{escape}sy").contains("Perfect portraits so far: 1 of 2, 1 with help.")
 }
 
 test "a hint can be declined, repeated, made and undone" {
   var player = Player.new(9, 1)
   first = player.press("i")
-  expect not player.press(escape).contains("Hint:") and player.is_as_arrived()
+  declined = player.press(escape)
+  expect not declined.contains("Hint:") and player.is_as_arrived()
+  expect hints_shown(first) == "1 hint" and hints_shown(declined) == "1 hint"
   expect player.press("i") == first and player.press("i") == first
-  _ = player.press(" u")
-  expect player.is_as_arrived() and moves_remaining(player.press("i")) == 2
+  expect hints_shown(player.press(" u")) == "1 hint" and player.is_as_arrived()
+  again = player.press("i")
+  expect hints_shown(again) == "2 hints" and moves_remaining(again) == 2
+}
+
+test "a hint doesn't count again after keys that make no move and undo none" {
+  var player = Player.new(9, 1)
+  first = player.press("i")
+  expect player.press(each("u", "uu", "hk", "{escape}  ", "{escape}sn", "pp", "??") + "i") == first
+}
+
+test "being told that nobody needs to move isn't help, but a declined hint is" {
+  var player = Player.new(9, 1)
+  is_helped = each(false, true)
+  if is_helped { _ = player.press("i" + escape) }
+  _ = player.arrange(fixtures.two_moves_on)
+  expect hints_shown(player.press("i")) == if is_helped { "1 hint" } else { "" }
+  tally = if is_helped { "1 of 1, 1 with help." } else { "1 of 1." }
+  expect player.press("s").contains("Perfect portraits so far: {tally}")
+}
+
+test "the hints and the family's number both fit above the wishes when the seed is long" {
+  var player = Player.new(Int.min_value(), 4294967295)
+  line = hints_shown(player.press("i"))
+  expect line.starts_with("Family 4294967295 ") and line.ends_with(" 1 hint")
 }
 
 test "a hint is given over a selected wish, and the arrows lead that person elsewhere" {
@@ -858,5 +903,6 @@ test "the model agrees with each hint, down to the last" {
   set_time_limit(120s)
   var steps: List<Step> = [:press(:tab)]
   steps.grow_by(16, :take_hint)
+  steps.extend([:press(:shutter), :press(:no_or_next), :solve, :press(:shutter)])
   expect_model_agrees(1960, each(1, 3, 6), steps)
 }
