@@ -13,6 +13,9 @@ pub type Screen = studio | prints(Size) | help
 // Something that can't be taken back, which the player is being asked about.
 pub type Question = shoot | quit
 
+// The player's own arrangement, the family's, or the one that the assistant would have led to.
+pub type Showing = own | answer | advice
+
 pub type App {
   pub readonly seed: Int,
   pub readonly number: Number,
@@ -24,8 +27,7 @@ pub type App {
   pub readonly selected: Size? = none,
   pub screen: Screen = :studio,
   pub question: Question? = none,
-  // Whether the family's own arrangement is shown in place of the photograph.
-  pub readonly shows_answer: Bool = false,
+  pub readonly showing: Showing = :own,
   // The assistant's latest advice. It's private, since the player is told only a move at a time.
   advice: Advice? = none,
   // The last hint that was given, until a move is made or undone.
@@ -40,8 +42,8 @@ pub type App {
   pub readonly perfect_shots: Int = 0,
   pub readonly helped_shots: Int = 0,
 }
-  // No move is tried out on a photograph, and the answer is a secret until there is one.
-  claim if @sitting.is_shot { @leading_from is none } else { not @shows_answer }
+  // No move is tried out on a photograph, and perfect portraits are a secret until there is one.
+  claim if @sitting.is_shot { @leading_from is none } else { @showing is :own }
 
   // The cursor stays in the family's columns, so nobody can be led out of them.
   claim @cursor.column < @sitting.puzzle.width
@@ -81,7 +83,7 @@ pub type App {
 
   // The answer is shown only to a player who asks for it.
   claim every method except [toggle_answer] {
-    if @shows_answer { old @shows_answer }
+    if @showing is :answer { old @showing is :answer }
   }
 
 pub fn App.new(seed: Int, number: Number) -> App {
@@ -99,13 +101,13 @@ pub fn App.preview(self) -> Arrangement {
     result.is_swap_of(@sitting.group, @leading_from else @cursor, @cursor)
   }
 
-  claim if @sitting.is_shot {
-    result == if @shows_answer { @sitting.puzzle.answer() } else { @sitting.group }
-  }
+  claim if @sitting.is_shot and @showing is :own { result == @sitting.group }
+  claim if @showing is :answer { result == @sitting.puzzle.answer() }
 
   claim result.has_same_people(@sitting.puzzle.arrival) and result.fits(@sitting.puzzle.width)
 
-  if @shows_answer { return @sitting.puzzle.answer() }
+  if @showing is :answer { return @sitting.puzzle.answer() }
+  if @showing is :advice { return (@advice else panic("it was asked for")).portrait() }
   var group = copy @sitting.group
   if @leading_from is some(from) { group.swap(from, @cursor) }
   group
@@ -184,13 +186,23 @@ pub fn App.undo(edit self) {
 }
 
 // Calls off the move that's being tried, and tries the one that the assistant suggests, if any.
+// After the shot, it turns from the photograph to where the hints would have led, or back.
 pub fn App.ask_assistant(edit self) {
-  if @sitting.is_shot { return }
+  if @showing is :advice {
+    @showing = :own
+    return
+  }
+
   if @leading_from is not none { @cancel() }
   @has_just_asked = true
   if @sitting.is_perfect() { return }
 
   advice = assistant.advise(@sitting.puzzle, @sitting.group, @advice)
+  if @sitting.is_shot {
+    (@advice, @showing) = (advice, :advice)
+    return
+  }
+
   hint = advice.hint() else panic("someone has to move")
   if @sitting.group.who_is_at(hint.from) is none { panic("a hint leads someone") }
   if @hint is none { @hints += 1 }
@@ -201,6 +213,11 @@ pub fn App.ask_assistant(edit self) {
 pub fn App.hint_on_show(self) -> Hint? {
   hint = try @hint
   if @leading_from == hint.from and @cursor == hint.to { hint } else { none }
+}
+
+// Returns how far the photograph is from the assistant's portrait, while that's showing.
+pub fn App.moves_away(self) -> Size? {
+  if @showing is :advice { @advice?.moves_left() } else { none }
 }
 
 // Steps through the wishes, with a stop at none of them between the last and the first.
@@ -249,9 +266,11 @@ pub fn App.shoot(edit self) {
 }
 
 pub fn App.toggle_answer(edit self) {
-  claim @shows_answer == (@sitting.is_shot and not old @shows_answer)
+  claim @showing == if @sitting.is_shot and old @showing != :answer { :answer } else { :own }
 
-  if @sitting.is_shot { @shows_answer = not @shows_answer }
+  if @sitting.is_shot {
+    @showing = if @showing is :answer { :own } else { :answer }
+  }
 }
 
 pub fn App.call_next_family(edit self) {
@@ -263,7 +282,12 @@ pub fn App.call_next_family(edit self) {
   }
 
   if not @sitting.is_shot { return }
-  self = App { ..App.new(@seed, @number + 1), shots: @shots, perfect_shots: @perfect_shots, helped_shots: @helped_shots }
+  self = App {
+    ..App.new(@seed, @number + 1),
+    shots: @shots,
+    perfect_shots: @perfect_shots,
+    helped_shots: @helped_shots,
+  }
 }
 
 pub fn App.has_work_to_lose(self) -> Bool { not @sitting.is_shot and not @sitting.moves.is_empty() }

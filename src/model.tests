@@ -31,6 +31,8 @@ pub data Model {
   last_key: Char = ' ',
   is_shot: Bool = false,
   shows_answer: Bool = false,
+  // After the shot, the portrait that following the hints came to, and how many there were.
+  led_to: (Arrangement, Int)? = none,
   album: List<Photograph> = [],
   has_quit: Bool = false,
 }
@@ -55,6 +57,7 @@ fn Model.places_if_placed(self) -> List<Place> {
 // What the player should see.
 pub fn Model.shown(self) -> Arrangement {
   if @shows_answer { return @family.answer() }
+  if @led_to is some((portrait, _)) { return portrait }
   var group = Arrangement.new()
   for who, place in @places_if_placed() { group.add(@family.arrival.sitters[who].person, place) }
 
@@ -89,6 +92,18 @@ fn Model.ask(edit self) {
   hint = @advice?.hint() else panic("there's no hint")
   if not @has_hint { @hints += 1 }
   (@picked, @cursor, @has_hint) = (hint.from, hint.to, true)
+}
+
+// Plays on as if the shot hadn't been taken, and takes every hint.
+fn Model.ask_after_shot(edit self) {
+  var player = Model { ..self, is_shot: false, shows_answer: false, led_to: none }, moves = 0
+  while not player.is_perfect() {
+    player.ask()
+    player.place()
+    moves += 1
+  }
+
+  if moves > 0 { (@led_to, @shows_answer) = ((player.shown(), moves), false) }
 }
 
 fn Model.step(edit self, right: Int, back: Int) {
@@ -136,7 +151,9 @@ pub fn Model.press(edit self, key: Char) {
       if @is_perfect() { @shoot() } else { @asking = :to_shoot }
     }
     'i' if not @is_shot => @ask()
-    'a' if @is_shot => @shows_answer = not @shows_answer
+    'i' if @led_to is not none => (@led_to, @last_key) = (none, ' ')
+    'i' => @ask_after_shot()
+    'a' if @is_shot => (@shows_answer, @led_to) = (not @shows_answer, none)
     'n' if @is_shot => self = Model { ..Model.new(@seed, @number + 1), album: @album }
     'q' => @press_q()
     else => {}

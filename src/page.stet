@@ -47,7 +47,7 @@ const how_to_play = """
   Arrows or h j k l   move over the seating plan
   Space or Enter      pick someone, then place them or swap them with another
   Esc, u              call off a move, undo one
-  i                   ask the assistant for a hint, which Space then takes
+  i                   ask the assistant for a hint, or later how near you came
   Tab, Shift-Tab      look at each wish, and at where a print would be cut
   p                   see the prints cut out
   s                   shoot; then a shows an answer, and n calls the next family
@@ -72,7 +72,12 @@ pub fn print_sheets(game: App, palette: ColorSupport) -> List<Frame> {
 fn prints_page(game: App, sheet: Size, palette: ColorSupport) -> Frame {
   var frame = Frame.new((columns, rows))
   sheets = print_sheets(game, palette)
-  kind = if game.shows_answer { "The prints they had pictured" } else { "Prints" }
+  kind = match game.showing {
+    :own => "Prints"
+    :answer => "The prints they had pictured"
+    :advice => "The assistant's prints"
+  }
+
   title = "{kind}: the {game.sitting.puzzle.surname} family, sheet {sheet + 1} of {sheets.size}"
   frame.put(0, 0, title, Style { bold: true })
   frame.put_frame(0, 2, sheets[sheet])
@@ -101,7 +106,7 @@ fn studio_page(game: App, palette: ColorSupport) -> Frame {
 
 fn photograph(game: App, group: Arrangement) -> Picture {
   var canvas = portrait.draw(group, game.sitting.puzzle.width, game.sitting.puzzle.wishes)
-  if game.sitting.is_shot and not game.shows_answer { canvas.develop() }
+  if game.sitting.is_shot and game.showing is :own { canvas.develop() }
   canvas
 }
 
@@ -161,10 +166,17 @@ fn draw_status(edit frame: Frame, game: App, group: Arrangement) {
   (about, verdict, is_well) = if game.hint_on_show() is some(hint) {
     (suggestion(game, hint, group), moves_remaining(hint), true)
   } else if game.has_just_asked and game.sitting.is_perfect() {
-    ("The assistant says that nobody needs to move.", "Press s to take the picture.", true)
+    if game.sitting.is_shot {
+      ("The assistant says that nobody needed to move.", tally(game), true)
+    } else {
+      ("The assistant says that nobody needs to move.", "Press s to take the picture.", true)
+    }
+  } else if game.moves_away() is some(moves) and (game.has_just_asked or game.selected is none) {
+    away = "You were {moves.with_noun("move", "moves")} away from this perfect portrait."
+    (away, "A * follows everyone whose place differs from your photograph.", true)
   } else if game.selected_wish() is some(wish) {
     (words.meaning(wish, group), words.verdict(wish, group), wish.is_granted(group))
-  } else if game.shows_answer {
+  } else if game.showing is :answer {
     ("This is how the family had pictured it.", "Other arrangements may work too.", true)
   } else if game.sitting.is_shot {
     (reaction(game), tally(game), game.sitting.is_perfect())
@@ -216,12 +228,12 @@ fn key_help(game: App) -> Str {
     return "Arrows try a place  Space place or swap  Esc go back  i hint"
   }
 
-  if game.shows_answer {
-    return "n next family  p prints  a your photograph  Tab wishes  q quit"
-  }
-
   if game.sitting.is_shot {
-    return "n next family  p prints  a answer  Tab wishes  q quit"
+    return match game.showing {
+      :own => "n next family  p prints  a answer  i assistant  Tab wishes  q quit"
+      :answer => "n next family  p prints  a your photograph  i assistant  Tab wishes  q quit"
+      :advice => "n next family  p prints  a answer  i your photograph  Tab wishes  q quit"
+    }
   }
 
   "←↑↓→  Space pick  Tab wishes  p prints  u undo  i hint  s shoot  ? help  q quit"

@@ -14,7 +14,12 @@ pub fn draw(edit frame: Frame, left: Int, top: Int, game: App, group: Arrangemen
       who = group.who_is_at(place)
       name = if who is some(index) { group.sitters[index].person.name } else { "·" }
       at = left + column * place_width + (place_width - name.char_count()) / 2
-      if place != game.cursor {
+      if game.showing is :advice {
+        // A long name has room for a star or for the cursor's brackets, but not for both.
+        star = if who is not none and who != game.sitting.group.who_is_at(place) { "*" } else { "" }
+        style = Style { ..name_style(game, group, who), reverse: place == game.cursor }
+        frame.put(at, line, name + star, style)
+      } else if place != game.cursor {
         frame.put(at, line, name, name_style(game, group, who))
       } else if game.leading_from is none {
         frame.put(at - 1, line, "[{name}]", Style { ..name_style(game, group, who), reverse: true })

@@ -373,7 +373,11 @@ fn expect_screen_of(model: Model, screen: Str) {
   for place in search.all_places(width) {
     name = if group.who_is_at(place) is some(who) { words.name(group, who) } else { "·" }
     written = cells(screen, 20 - Int(place.row), left + 7 * place.column, 7)
-    expect written.replace("«", "").replace("»", "").trim_chars(ascii_set(" []")) == name
+    is_moved = model.led_to is not none
+      and group.who_is_at(place) is some(who)
+      and model.places[who] != place
+    expect written.replace("«", "").replace("»", "").trim_chars(ascii_set(" []"))
+      == if is_moved { "{name}*" } else { name }
   }
 
   // Marks go in the outer cells of a column, so those are left out.
@@ -424,8 +428,11 @@ fn expect_status_of(model: Model, screen: Str) {
       and model.cursor == hint.to {
     expect_hint_of(model, about)
     expect verdict.starts_with("{hint.moves_left} move")
-  } else if model.last_key == 'i' and not model.is_shot {
-    expect missing == 0 and about.contains("nobody needs to move")
+  } else if model.led_to is some((_, moves)) and (model.last_key == 'i' or model.selected < 0) {
+    expect missing == 0 and about.starts_with("You were {moves} move")
+  } else if model.last_key == 'i' {
+    expect missing == 0
+    expect about.contains(if model.is_shot { "nobody needed to" } else { "nobody needs to" })
   } else if wanted.get(model.selected) is some(wish) {
     expect about.trim() == words.meaning(wish, group)
     expect verdict.trim() == words.verdict(wish, group)
@@ -602,6 +609,7 @@ fn Duet.see_prints(edit self) {
   expect sheets.count("✓") == orders.count(wish => wish.is_granted(group))
   expect sheets.count("✓") + sheets.count("✗") == orders.size
   expect sheets.contains("they had pictured") == @model.shows_answer
+  expect sheets.contains("The assistant's") == (@model.led_to is not none)
   @press("")
 }
 
@@ -729,11 +737,13 @@ fn is_in_color(frame: Frame) -> Bool {
     .any(line => line.any(run => run.style.background is :rgb(red, _, blue) and blue > red))
 }
 
-test "the photograph is developed, but the studio and the answer are in color" {
+test "the photograph is developed, but the studio and the perfect portraits are in color" {
   var player = Player.new(3, 1)
   expect is_in_color(player.frame_after(""))
   expect not is_in_color(player.frame_after("sy"))
   expect is_in_color(player.frame_after("a"))
+  expect is_in_color(player.frame_after("i"))
+  expect not is_in_color(player.frame_after("i"))
 }
 
 fn Player.is_as_arrived(self) -> Bool { @game.preview() == @game.sitting.puzzle.arrival }
@@ -905,4 +915,70 @@ test "the model agrees with each hint, down to the last" {
   steps.grow_by(16, :take_hint)
   steps.extend([:press(:shutter), :press(:no_or_next), :solve, :press(:shutter)])
   expect_model_agrees(1960, each(1, 3, 6), steps)
+}
+
+// The names in each row of the plan, from the step to the mat.
+fn plan_of(screen: Str) -> List<Text> {
+  List.filled_by(4, row => {
+    names = cells(screen, 17 + row, 0, 50).replace("[", " ").replace("]", " ").words().list()
+    names[1..].join(" ")
+  })
+}
+
+test "after an imperfect shot, i shows how near I came, and changes nothing" {
+  var player = Player.new(9, 1)
+  question = player.press("s")
+  expect player.press("i") == question
+  photograph = player.press("y")
+  expect photograph.contains("1 of 5 wishes granted") and hints_shown(photograph) == ""
+  expect photograph.contains("Perfect portraits so far: 0 of 1.")
+
+  near = player.press("i")
+  expect plan_of(near) == ["Oumou* · ·", "· · Fanta", "Drissa Inna Moussa*", "Assa Adja* ·"]
+  expect near.contains("5 of 5 wishes granted") and near.contains("You were 2 moves away")
+
+  answer = player.press("a")
+  expect plan_of(answer)[0].contains("Drissa") and not answer.contains("*")
+  expect player.press("i") == near and player.press("i") == photograph
+}
+
+test "after a perfect shot, i only says that nobody needed to move" {
+  var player = Player.new(9, 1)
+  _ = player.solve()
+  before = player.press("s" + each("", "a", "\t")).lines().map(line => "{line}")
+  after = player.press("i").lines().map(line => "{line}")
+  expect after[..21] == before[..21] and after[21].contains("nobody needed to move")
+  expect after[22] == "Perfect portraits so far: 1 of 1."
+}
+
+test "the cursor can be seen among the stars, and covers none of them" {
+  set_time_limit(120s)
+  var player = Player.new(1960, 6)
+  screen = player.press("syi")
+  expect screen.lines()[23].contains("i your photograph")
+  for place in search.all_places(6) {
+    frame = player.frame_after(keys_to(place))
+    expect frame.text() == screen
+    expect frame.runs()[20 - Int(place.row)].any(run => run.style.reverse)
+  }
+}
+
+test "after the shot, i shows where the hints would have led, whether or not I had taken some" {
+  set_time_limit(120s)
+  var steps = List.filled(each(0, 2), Step.take_hint)
+  steps.extend([
+    each(Step.press(:esc), :move(0, Place { row: :step, column: 0 })),
+    :press(:shoot),
+    :press(:tab),
+    :press(:assistant),
+    :press(:tab),
+    :see_prints,
+    :press(:answer),
+    :press(:assistant),
+    :press(:assistant),
+    :press(:assistant),
+    :press(:no_or_next),
+  ])
+
+  expect_model_agrees(1960, each(3, 6), steps)
 }
