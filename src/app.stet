@@ -68,6 +68,32 @@ pub type App {
     }
   }
 
+  // A perfect portrait counts as helped exactly when its family had a hint.
+  claim 0 <= @helped_shots <= @perfect_shots
+  claim every method {
+    @helped_shots
+      == old @helped_shots + if @perfect_shots > old @perfect_shots and @hints > 0 { 1 } else { 0 }
+  }
+
+  // There's no hint that hasn't been counted, and the count stays until the family leaves.
+  claim @hints >= 0 and if @hint is not none { @hints > 0 }
+  claim every method except [ask_assistant, call_next_family] {
+    @hints == old @hints and identical(@advice, old @advice)
+  }
+
+  // A hint is forgotten exactly when a move is made or undone.
+  claim every method except [ask_assistant, call_next_family] {
+    @hint == if @sitting.moves.size == old @sitting.moves.size { old @hint } else { none }
+  }
+
+  // What the assistant tells or shows is for this family, from where everyone is now.
+  claim if @advice is some(advice) { advice.is_for(@sitting.puzzle) }
+  claim if @hint is not none or @showing is :advice {
+    @advice is some(advice) and advice.start == @sitting.group
+  }
+
+  claim if @hint is not none and not @sitting.is_shot { @hint == @advice?.hint() }
+
   // Nothing else uses up the film.
   claim every method except [reach_for_shutter, shoot, call_next_family] {
     @sitting.is_shot == old @sitting.is_shot
@@ -88,7 +114,8 @@ pub type App {
 
 pub fn App.new(seed: Int, number: Number) -> App {
   claim result.seed == seed and result.number == number and result.sitting.is_fresh()
-  claim result.shots == 0 and result.perfect_shots == 0
+  claim result.shots == 0 and result.perfect_shots == 0 and result.helped_shots == 0
+  claim result.hints == 0
 
   visit = Sitting.new(puzzle.generate(seed, number))
   App { seed, number, cursor: visit.group.sitters[family.grandmother].place, sitting: visit }
@@ -96,13 +123,16 @@ pub fn App.new(seed: Int, number: Number) -> App {
 
 // Returns what to show, which includes the move that the player is trying out.
 pub fn App.preview(self) -> Arrangement {
-  // Until the shot, this depends on the player's own moves alone, so it keeps the answer secret.
+  // Until the shot, this is one move at most from the player's own, so it keeps the answer secret.
   claim if not @sitting.is_shot {
     result.is_swap_of(@sitting.group, @leading_from else @cursor, @cursor)
   }
 
   claim if @sitting.is_shot and @showing is :own { result == @sitting.group }
   claim if @showing is :answer { result == @sitting.puzzle.answer() }
+  claim if @showing is :advice {
+    every wish in @sitting.puzzle.wishes { wish.is_granted(result) }
+  }
 
   claim result.has_same_people(@sitting.puzzle.arrival) and result.fits(@sitting.puzzle.width)
 
@@ -188,6 +218,16 @@ pub fn App.undo(edit self) {
 // Calls off the move that's being tried, and tries the one that the assistant suggests, if any.
 // After the shot, it turns from the photograph to where the hints would have led, or back.
 pub fn App.ask_assistant(edit self) {
+  claim identical(@sitting, old @sitting)
+  claim if @sitting.is_shot or @sitting.grants_every_wish() {
+    @leading_from is none and @hint == old @hint and @hints == old @hints
+  } else {
+    @hint_on_show() is not none and @hints == old @hints + if old @hint is none { 1 } else { 0 }
+  }
+
+  claim (@showing is :advice)
+    == (@sitting.is_shot and not @sitting.grants_every_wish() and old @showing != :advice)
+
   if @showing is :advice {
     @showing = :own
     return
@@ -276,7 +316,7 @@ pub fn App.toggle_answer(edit self) {
 pub fn App.call_next_family(edit self) {
   // A family is never sent away before its shot.
   claim if old @sitting.is_shot {
-    @seed == old @seed and @number == old @number + 1 and @sitting.is_fresh()
+    @seed == old @seed and @number == old @number + 1 and @sitting.is_fresh() and @hints == 0
   } else {
     identical(self, old self)
   }
@@ -291,3 +331,25 @@ pub fn App.call_next_family(edit self) {
 }
 
 pub fn App.has_work_to_lose(self) -> Bool { not @sitting.is_shot and not @sitting.moves.is_empty() }
+
+// Nothing calls this. It proves that from any arrangement, following the hints reaches a perfect
+// portrait in no more moves than the assistant said, and that the number falls with each one.
+pub fn following_hints_ends_perfect(take game: App) -> Bool {
+  claim result
+
+  if game.sitting.is_shot { return true }
+  game.ask_assistant()
+  said = game.hint_on_show()?.moves_left else 0
+  for made in 0..said {
+    invariant not game.sitting.is_shot
+    invariant game.sitting.grants_every_wish()
+      or game.hint_on_show() is some(hint) and hint.moves_left == said - made
+
+    if game.sitting.is_perfect() { return true }
+    if game.hint_on_show()?.moves_left != said - made { return false }
+    game.pick_or_place()
+    game.ask_assistant()
+  }
+
+  game.sitting.is_perfect()
+}

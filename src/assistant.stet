@@ -3,7 +3,8 @@
 import ./nearby
 import ./puzzle { Puzzle }
 import ./route { Move, leads }
-import ./studio { Arrangement, Place }
+import ./sitting { place_after }
+import ./studio { Arrangement, Place, exchanged }
 
 // No portrait that's this few moves away is ever missed.
 const sure_moves = 2
@@ -38,12 +39,25 @@ pub fn Advice.portrait(self) -> read Arrangement { @end }
 // Earlier advice stands for as long as it's followed. So its number falls by one with each move,
 // and it leads where it first meant to.
 pub fn advise(family: Puzzle, group: Arrangement, earlier: Advice?) -> Advice {
+  proved require group.has_same_people(family.arrival) and group.fits(family.width)
+  proved require if earlier is some(advice) { advice.is_for(family) }
   claim result.start == group and result.is_for(family)
+
+  // The hints never run out before the portrait is perfect.
+  claim if result.moves_left() == 0 {
+    every wish in family.wishes { wish.is_granted(group) }
+  }
+
+  claim if earlier is some(advice)
+      and advice.hint() is some(hint)
+      and group.is_swap_of(advice.start, hint.from, hint.to) {
+    result.moves_left() == hint.moves_left - 1 and result.portrait() == advice.portrait()
+  }
 
   var known = copy family.answer()
   if earlier is some(advice) {
-    if advice.start == group { return advice }
     if advice.after_first_move() is some(rest) and rest.start == group { return rest }
+    if advice.start == group { return advice }
 
     // A move of the player's own then sets them back by one at most.
     if route.distance(group, advice.end) < route.distance(group, known) { known = copy advice.end }
@@ -60,11 +74,28 @@ fn Advice.after_first_move(self) -> Advice? {
   (from, to) = try @moves.first()
   var start = copy @start
   start.swap(from, to)
+  prove every sitter in @start.sitters {
+    place_after(sitter.place, @moves) == place_after(exchanged(sitter.place, from, to), @moves[1..])
+  } by {
+    first_move_comes_first(sitter.place, @moves)
+  }
+
   Advice { start, moves: copy @moves[1..], end: copy @end }
+}
+
+proof fn first_move_comes_first(place: Place, moves: [Move]) {
+  require moves.size > 0
+  claim place_after(place, moves)
+    == place_after(exchanged(place, moves[0].0, moves[0].1), moves[1..])
+
+  if moves.size > 1 { first_move_comes_first(place, moves[..moves.size - 1]) }
 }
 
 // Returns none unless the end is a perfect portrait of these people, in places that they can reach.
 fn approve(family: Puzzle, start: Arrangement, end: Arrangement) -> Advice? {
+  proved require start.has_same_people(family.arrival) and start.fits(family.width)
+  claim if result is some(advice) { advice.start == start and advice.is_for(family) }
+
   is_sound = end.sitters.map(it => it.person) == start.sitters.map(it => it.person)
     and end.sitters.all(sitter => sitter.place.column < family.width)
     and family.wishes.all(wish => wish.is_granted(end))

@@ -35,10 +35,21 @@ fn index_of(place: Place) -> Size { Int(place.row) * max_width + place.column }
 pub fn between(start: Arrangement, end: Arrangement, wanted: [Wish]) -> List<Move> {
   proved require end.has_same_people(start)
   claim leads(start, result, end)
+  claim every width: Int {
+    if start.fits(width) and end.fits(width) {
+      every move in result { move.0.column < width and move.1.column < width }
+    }
+  }
 
   var group = copy start, moves = List<Move>()
   while group != end {
     invariant leads(start, moves, group)
+    invariant every width: Int {
+      if start.fits(width) and end.fits(width) {
+        group.fits(width)
+          and every move in moves { move.0.column < width and move.1.column < width }
+      }
+    }
 
     (from, to) = gentlest_move(group, end, wanted)
     group.swap(from, to)
@@ -50,6 +61,8 @@ pub fn between(start: Arrangement, end: Arrangement, wanted: [Wish]) -> List<Mov
 
 // It loses the fewest wishes, and then grants the most.
 fn gentlest_move(group: Arrangement, end: Arrangement, wanted: [Wish]) -> Move {
+  claim any who, sitter in end.sitters { result == (group.sitters[who].place, sitter.place) }
+
   choices =
     List.filled_by(end.sitters.size, who => (group.sitters[who].place, end.sitters[who].place))
   choices.filter(((from, to)) => from != to).min_by(((from, to)) => {
