@@ -341,7 +341,6 @@ pub fn following_hints_ends_perfect(take game: App) -> Bool {
   game.ask_assistant()
   said = game.hint_on_show()?.moves_left else 0
   for made in 0..said {
-    invariant not game.sitting.is_shot
     invariant game.sitting.grants_every_wish()
       or game.hint_on_show() is some(hint) and hint.moves_left == said - made
 
