@@ -1,6 +1,7 @@
 // Types into the built program, PROGRAM, on a terminal of its own, and checks what it draws.
 //
-// It hurries through six families. Whole screens are tested with a ui.Session.
+// It hurries through nine families, and times the assistant. Whole screens are tested with a
+// ui.Session.
 import exec
 import net
 import settings
@@ -39,6 +40,21 @@ fn main() {
   // On to the sixth family, which is the largest.
   terminal.add("pnsynsynsynsyn".bytes)
   wait_for(terminal, edit screen, "of 13 wishes granted")
+
+  // A busy machine can hold up any one hint, so this goes by the quickest of three.
+  var quickest = 10s
+  for number in 7..=9 {
+    asked = Clock.monotonic()
+    terminal.add("i".bytes)
+    wait_for(terminal, edit screen, "to a perfect portrait")
+    quickest = min(quickest, Clock.monotonic() - asked)
+    terminal.add("syi".bytes)
+    wait_for(terminal, edit screen, "away from this perfect portrait")
+    terminal.add("n".bytes)
+    wait_for(terminal, edit screen, "Family {number},")
+  }
+
+  if quickest > 1s { panic("a hint for 18 people took {quickest}") }
   terminal.add("sya".bytes)
   wait_for(terminal, edit screen, "13 of 13 wishes granted")
   terminal.add("q".bytes)
