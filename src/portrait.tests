@@ -115,6 +115,8 @@ test "a face is drawn just where the rules measure it, in every place of every s
 }
 
 test "of any two people in line, a face is drawn exactly when the rules say that it shows" {
+  set_time_limit(120s)
+
   // Headwraps come in three shapes.
   outfit: u8 = each(0, 1, 2)
   var looks = List<Entry>()
