@@ -112,6 +112,11 @@ pub type App {
     if @showing is :answer { old @showing is :answer }
   }
 
+  // So is the assistant's portrait.
+  claim every method except [ask_assistant] {
+    if @showing is :advice { old @showing is :advice }
+  }
+
 pub fn App.new(seed: Int, number: Number) -> App {
   claim result.seed == seed and result.number == number and result.sitting.is_fresh()
   claim result.shots == 0 and result.perfect_shots == 0 and result.helped_shots == 0
