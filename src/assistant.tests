@@ -60,3 +60,14 @@ test "a portrait isn't approved if it's flawed, out of reach or of other people"
   shifted = after_moves(family.answer(), shift)
   expect is_perfect(family, shifted) and approve(family, family.arrival, shifted) is none
 }
+
+// The search alone misses such a shortcut for a few large families in a hundred.
+test "the advice takes a shortcut that it would pass on the way" {
+  set_time_limit(120s)
+  (seed, number) = each((22, 4), (7, 5), (132, 6))
+  family = puzzle.generate(seed, number)
+  advice = advise(family, family.arrival, none)
+  searched = nearby.nearest(family, family.arrival, family.answer())
+  expect advice.moves_left() < route.distance(family.arrival, searched)
+  expect_hints_lead_there(family, family.arrival, advice)
+}
