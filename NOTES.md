@@ -1,7 +1,11 @@
 # Notes
 
 ## Open questions about the spec
-None.
+- Should r do anything after the shot? Its ticket makes no exception for that, but starting over
+  would change the picture or give a second shot, against rule 5. So r does nothing then.
+- Should starting over clear the family's count of hints? Its ticket has the studio "just as it was
+  when they walked in", but a hinted portrait could then pass for an unhelped one, against rule 12.
+  So the count stays, on the screen too.
 
 ## Rules that must always hold
 1. Every family that arrives can be given all that it wishes for, in one arrangement.
@@ -27,6 +31,8 @@ None.
 11. From any arrangement, following the hints reaches a perfect portrait in no more moves than the
     assistant said. Asking never moves anyone by itself.
 12. A portrait that had a hint never passes for one that had none.
+13. Starting over puts every person back exactly where they arrived.
+14. r never throws my moves away without asking.
 
 ## Other rules that a player would notice
 - The rows from the camera back are the mat, the bench, the floor and the step. Anyone may be put in
@@ -47,9 +53,14 @@ None.
 - A print takes in headwear and shoulders where it can do so without letting another face in.
 - A move is previewed, wishes and all, before it's made. Pressing s in the middle of one makes it.
 - The game asks before a shot that leaves a wish ungranted, and before q throws moves away.
+- Until the shot, r starts the same family over, as often as I like: the cursor is on the
+  grandmother, no move is being tried, no wish is selected, and there's nothing to undo. The tally
+  and the family's count of hints stay. To the assistant, it's as if each move had been undone.
+- r asks "Start over?" exactly when there are moves to undo, even if they cancel out. A move that's
+  only being tried isn't one, and n or Esc leaves it being tried.
 - In a window smaller than 80 by 24, only q works, and y, n or Esc to answer it. Its question stays
-  through a resize, and can be read whole at 20 by 6. "Take the picture?" waits for the window to
-  grow, unless q puts its own question in its place.
+  through a resize, and can be read whole at 20 by 6. "Take the picture?" and "Start over?" wait for
+  the window to grow, unless q puts its own question in their place.
 - i calls off any move that's being tried, and previews a hint as a move that's being tried. Whenever
   that person is led to that place, until a move is made or undone, the status lines give the hint,
   even if a wish is selected. If it loses any wish that's granted, they say that it's only for now.
@@ -66,6 +77,6 @@ None.
   and how many moves away it was. A star follows the name of everyone whose place differs from the
   photograph, so the cursor has no brackets there. i again returns to the photograph, and a and i
   each work from the other's view. None of that is a hint.
-- i does nothing on the help or the prints, or during a question.
+- i and r do nothing on the help or the prints, or during a question.
 - People smile when every wish that names them is granted.
 - Families keep coming until the player quits. Nothing is saved.
