@@ -79,6 +79,14 @@ pub fn Sitting.undo(edit self) -> Place? {
   from
 }
 
+// Takes back every move at once.
+pub fn Sitting.start_over(edit self) {
+  claim if not old @is_shot { @is_fresh() }
+
+  if @is_shot { return }
+  (@group, @moves) = (@puzzle.arrival, [])
+}
+
 pub fn Sitting.shoot(edit self) {
   claim @is_shot and @group == old @group and @moves == old @moves
 

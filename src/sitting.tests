@@ -19,6 +19,14 @@ test "undoing every move brings back the way they arrived" (moves: List<(Place, 
   expect sitting.group == sitting.puzzle.arrival
 }
 
+test "so does starting over, which leaves nothing to undo" (moves: List<(Place, Place)>) {
+  var sitting = large_sitting()
+  for (a, b) in moves { sitting.swap(a, b) }
+
+  sitting.start_over()
+  expect sitting == large_sitting() and sitting.undo() is none
+}
+
 test "each undo takes back one move, latest first" (moves: List<(Place, Place)>) {
   var sitting = large_sitting(), history = List<(Arrangement, Place)>()
   for (a, b) in moves {
@@ -40,6 +48,7 @@ test "nothing moves after the shot" {
   sitting.swap(a, b)
   sitting.shoot()
   sitting.swap(a, b)
+  sitting.start_over()
   expect sitting.undo() is none
   expect sitting.group.who_is_at(b) == 0 and sitting.group.who_is_at(a) == 1
 }
