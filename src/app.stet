@@ -11,7 +11,7 @@ import ./wishes { Wish, depth }
 pub type Screen = studio | prints(Size) | help
 
 // Something that can't be taken back, which the player is being asked about.
-pub type Question = shoot | quit
+pub type Question = shoot | start_over | quit
 
 // The player's own arrangement, the family's, or the one that the assistant would have led to.
 pub type Showing = own | answer | advice
@@ -51,9 +51,16 @@ pub type App {
     from.column < @sitting.puzzle.width and @sitting.group.who_is_at(from) is not none
   }
 
-  // Only placing someone, undoing and calling the next family move anybody. The shutter places
-  // whoever is being led.
-  claim every method except [pick_or_place, undo, reach_for_shutter, shoot, call_next_family] {
+  // Only placing someone, undoing, starting over and calling the next family move anybody. The
+  // shutter places whoever is being led.
+  claim every method except [
+    pick_or_place,
+    undo,
+    start_over,
+    reach_for_shutter,
+    shoot,
+    call_next_family,
+  ] {
     @sitting.group == old @sitting.group and @sitting.moves == old @sitting.moves
   }
 
@@ -218,6 +225,21 @@ pub fn App.undo(edit self) {
 
   if @leading_from is not none { return @cancel() }
   if @sitting.undo() is some(from) { (@cursor, @hint) = (from, none) }
+}
+
+// Moves that would be thrown away are asked about first.
+pub fn App.start_over_or_ask(edit self) {
+  if @has_work_to_lose() { @question = :start_over } else { @start_over() }
+}
+
+// Puts the studio back as it was when the family walked in. That can't bring back the film, and
+// the player still knows what the assistant said, so the hints stay counted.
+pub fn App.start_over(edit self) {
+  if @sitting.is_shot { return }
+  if not @sitting.moves.is_empty() { @hint = none }
+  @sitting.start_over()
+  (@leading_from, @selected) = (none, none)
+  @cursor = @sitting.group.sitters[family.grandmother].place
 }
 
 // Calls off the move that's being tried, and tries the one that the assistant suggests, if any.

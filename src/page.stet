@@ -46,7 +46,7 @@ const how_to_play = """
 
   Arrows or h j k l   move over the seating plan
   Space or Enter      pick someone, then place them or swap them with another
-  Esc, u              call off a move, undo one
+  Esc, u, r           call off a move, undo one, start the family over
   i                   ask the assistant for a hint, or later how near you came
   Tab, Shift-Tab      look at each wish, and at where a print would be cut
   p                   see the prints cut out
@@ -133,6 +133,8 @@ fn wording(game: App, question: Question) -> (Text, Text) {
   match question {
     :shoot =>
       ("There's film for one shot, and it would leave {missing} ungranted.", "Take the picture?")
+    :start_over =>
+      ("Everyone will go back to where they arrived, and your moves won't be kept.", "Start over?")
     :quit => ("This portrait hasn't been taken, and your moves won't be kept.", "Close the studio?")
   }
 }

@@ -50,7 +50,7 @@ fn handle_keys(edit game: App, palette: ColorSupport) {
   if pressed('q') { quit_or_ask(edit game) }
 }
 
-// Nothing is played blind, since a shot can't be taken back. So the shutter's question has to wait.
+// Nothing is played blind, since a shot can't be taken back. So every question but q's has to wait.
 fn handle_small_window_keys(edit game: App) {
   if game.question == :quit { return handle_answer(edit game, :quit) }
   if pressed('q') { quit_or_ask(edit game) }
@@ -66,6 +66,7 @@ fn handle_answer(edit game: App, question: Question) {
     game.question = none
     match question {
       :shoot => game.shoot()
+      :start_over => game.start_over()
       :quit => ui.quit()
     }
   }
@@ -92,6 +93,7 @@ fn handle_studio_keys(edit game: App) {
   if ui.is_pressed(:tab) { game.select_next(1) }
   if ui.is_pressed(:tab, mods: :shift) { game.select_next(-1) }
   if pressed('u') { game.undo() }
+  if pressed('r') { game.start_over_or_ask() }
   if pressed('i') { game.ask_assistant() }
   if pressed('p') { game.screen = :prints(0) }
   if pressed('?') { game.screen = :help }
