@@ -5,7 +5,7 @@ import ./assistant { Advice }
 import ./puzzle { Number, Puzzle }
 import ./studio { Arrangement, Column, Place, Row }
 
-pub type Asking = to_shoot | to_quit
+pub type Asking = to_shoot | to_start_over | to_quit
 
 // Undo goes back to one of these.
 pub data Snapshot { places: List<Place>, cursor: Place }
@@ -113,6 +113,17 @@ fn Model.step(edit self, right: Int, back: Int) {
   }
 }
 
+// The family walks in again. The assistant takes that as the undoing of each move.
+fn Model.start_over(edit self) {
+  self = Model {
+    ..Model.new(@seed, @number),
+    album: @album,
+    hints: @hints,
+    advice: @advice,
+    has_hint: @has_hint and @history.is_empty(),
+  }
+}
+
 fn Model.press_q(edit self) {
   if not @is_shot and not @history.is_empty() { @asking = :to_quit } else { @has_quit = true }
 }
@@ -126,7 +137,11 @@ pub fn Model.press(edit self, key: Char) {
   if @asking is some(question) {
     if key is 'y' | 'n' | '\x1b' { @asking = none }
     if key == 'y' {
-      if question is :to_shoot { @shoot() } else { @has_quit = true }
+      match question {
+        :to_shoot => @shoot()
+        :to_start_over => @start_over()
+        :to_quit => @has_quit = true
+      }
     }
 
     return
@@ -145,6 +160,11 @@ pub fn Model.press(edit self, key: Char) {
     '\t' => @selected = if @selected + 1 < @family.wishes.size { @selected + 1 } else { -1 }
     'u' if not @is_shot => if @history.pop() is some(before) {
       (@places, @cursor, @has_hint) = (before.places, before.cursor, false)
+    }
+    'r' if not @is_shot => if @history.is_empty() {
+      @start_over()
+    } else {
+      @asking = :to_start_over
     }
     's' if not @is_shot => {
       @place()

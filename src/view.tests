@@ -420,6 +420,8 @@ fn expect_status_of(model: Model, screen: Str) {
   (about, verdict) = (cells(screen, 21, 0, 80), cells(screen, 22, 0, 80))
   if model.asking is some(:to_shoot) {
     expect about.contains("leave {missing.with_noun("wish", "wishes")} ungranted")
+  } else if model.asking is some(:to_start_over) {
+    expect asks_to_start_over(screen)
   } else if model.asking is some(:to_quit) {
     expect verdict.trim() == "Close the studio?"
   } else if model.has_hint
@@ -506,6 +508,8 @@ table Stroke | keys: Str {
   esc        | "\x1b"
   tab        | "\t"
   undo       | "u"
+  restart    | "r"
+  start_over | "ry"
   shutter    | "s"
   yes        | "y"
   shoot      | "sy"
@@ -576,7 +580,7 @@ fn Duet.shrink_and_press(edit self, window: SmallWindow, strokes: [Stroke]) {
 fn expect_small_screen_of(model: Model, screen: Str) {
   expect has_whole_quit_question(screen) == (model.asking == :to_quit)
   expect screen.contains("Make the window") == (model.asking != :to_quit)
-  expect not screen.contains("picture?")
+  expect not screen.contains("picture?") and not screen.contains("over?")
 }
 
 // The shortest way, since the screen is drawn again for every key.
@@ -685,9 +689,9 @@ test "a small window agrees with the model, whatever was going on when it shrank
   corner = Place { row: :step, column: 0 }
   expect_model_agrees(1960, 1, [
     each(Step.lead(0, corner), :move(0, corner), :solve),
-    :press(each(:tab, :shutter, :quit)),
+    :press(each(:tab, :shutter, :restart, :quit)),
     :shrink_and_press(SmallWindow { columns: 20, rows: 6 }, [
-      each(:quit, :shoot, :undo),
+      each(:quit, :shoot, :undo, :restart),
       each(:yes, :no_or_next, :esc, :quit),
     ]),
   ])
@@ -1107,4 +1111,42 @@ test "the help mentions r" {
   expect lines.any(
     line => line.starts_with("Esc, u, r ") and line.ends_with("start the family over")
   )
+}
+
+test "the model agrees about starting over among hints, and hints then lead to a perfect portrait" {
+  set_time_limit(120s)
+  var steps: List<Step> = [
+    :press(:tab),
+    each(Step.press(:assistant), :take_hint, :move(0, Place { row: :step, column: 0 }), :solve),
+    :press(:assistant),
+    :press(:restart),
+    :press(:no_or_next),
+    :press(:start_over),
+  ]
+  steps.grow_by(12, :take_hint)
+  steps.extend([:press(:shutter), :press(:start_over), :press(:no_or_next), :press(:restart)])
+  expect_model_agrees(1960, each(1, 3), steps)
+}
+
+// Only u, and y to a question that's on the screen, may take a move back.
+test "whatever is pressed, in a window of any size, no move is thrown away unasked" (
+  presses: List<(Stroke, Bool)>,
+) {
+  set_time_limit(120s)
+  var player = Player.new(9, 1)
+  _ = player.press(swap_moussa_and_oumou)
+  for (stroke, is_small) in presses.first_items(40) {
+    var screen = if is_small { player.resize(60, 20) } else { player.resize(80, 24) }
+    for key in stroke.keys.chars {
+      (before, was_asked) = (copy player.game, screen.contains("Start over?"))
+      screen = player.press("{key}")
+      if player.session.has_quit() or player.game.number != before.number { return }
+      if was_asked and key == 'y' {
+        expect player.is_as_arrived()
+      } else if key != 'u' {
+        expect player.game.sitting.moves.first_items(before.sitting.moves.size)
+          == before.sitting.moves[..]
+      }
+    }
+  }
 }
