@@ -227,14 +227,34 @@ pub fn App.undo(edit self) {
   if @sitting.undo() is some(from) { (@cursor, @hint) = (from, none) }
 }
 
+// Everyone is where they arrived, and the cursor is on the grandmother. No move is being tried, no
+// wish is selected, and there's nothing to undo.
+pub spec fn App.is_as_they_walked_in(self) -> Bool {
+  @sitting.is_fresh()
+    and @leading_from is none
+    and @selected is none
+    and @sitting.group.who_is_at(@cursor) == family.grandmother
+}
+
 // Moves that would be thrown away are asked about first.
 pub fn App.start_over_or_ask(edit self) {
+  claim if old @sitting.is_shot {
+    identical(self, old self)
+  } else if (old @sitting.moves).is_empty() {
+    @is_as_they_walked_in() and @question == old @question
+  } else {
+    identical(self, App { ..old self, question: :start_over })
+  }
+
   if @has_work_to_lose() { @question = :start_over } else { @start_over() }
 }
 
 // Puts the studio back as it was when the family walked in. That can't bring back the film, and
 // the player still knows what the assistant said, so the hints stay counted.
 pub fn App.start_over(edit self) {
+  claim if old @sitting.is_shot { identical(self, old self) } else { @is_as_they_walked_in() }
+  claim @question == old @question
+
   if @sitting.is_shot { return }
   if not @sitting.moves.is_empty() { @hint = none }
   @sitting.start_over()

@@ -19,6 +19,9 @@ pub fn show(edit game: App, palette: ColorSupport) {
   // App's claims are about its methods, so a key that began a new game would get around them.
   claim never uses App.new except [App.call_next_family]
 
+  // Nor can a key start over without going by way of the question.
+  claim never uses App.start_over except [App.start_over_or_ask, handle_answer]
+
   ui.with_size((columns, rows) => {
     if columns < page.columns or rows < page.rows {
       ui.styled_text(page.small_window(game, rows))
