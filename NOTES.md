@@ -1,11 +1,7 @@
 # Notes
 
 ## Open questions about the spec
-- Should r do anything after the shot? Its ticket makes no exception for that, but starting over
-  would change the picture or give a second shot, against rule 5. So r does nothing then.
-- Should starting over clear the family's count of hints? Its ticket has the studio "just as it was
-  when they walked in", but a hinted portrait could then pass for an unhelped one, against rule 12.
-  So the count stays, on the screen too.
+None.
 
 ## Rules that must always hold
 1. Every family that arrives can be given all that it wishes for, in one arrangement.
@@ -24,8 +20,9 @@
    shows why.
 7. A family stays, and its answer is a secret, until its shot is taken. Until then, asking the
    assistant gives away only one move and how many remain, though those moves may lead to the answer.
-8. Whatever the size of the window, q never throws moves away without asking, and no shot is taken
-   that I can't see.
+8. Whatever the size of the window, q never throws away my moves or my tally without asking, and no
+   shot is taken that I can't see. A key that arrives in the very instant of a resize may act on the
+   screen as it was last drawn.
 9. No two prints of one family have the same title.
 10. A seed brings the same people, places, wishes and answer as it always has.
 11. From any arrangement, following the hints reaches a perfect portrait in no more moves than the
@@ -52,10 +49,16 @@
   and nobody wears red.
 - A print takes in headwear and shoulders where it can do so without letting another face in.
 - A move is previewed, wishes and all, before it's made. Pressing s in the middle of one makes it.
-- The game asks before a shot that leaves a wish ungranted, and before q throws moves away.
+- The game asks before a shot that leaves a wish ungranted.
+- q asks "Close the studio?" if there are moves to undo, and warns of those. Otherwise it asks once
+  any shot has been taken, perfect or not, and warns "Today's portraits won't be kept." With neither,
+  it quits at once. It asks in the studio, even from the help or the prints. n or Esc keeps whichever
+  portrait was showing, and that n doesn't call the next family.
+- Ctrl-C and signals end the game at once, without asking.
 - Until the shot, r starts the same family over, as often as I like: the cursor is on the
   grandmother, no move is being tried, no wish is selected, and there's nothing to undo. The tally
-  and the family's count of hints stay. To the assistant, it's as if each move had been undone.
+  and the family's count of hints stay, on the screen too. To the assistant, it's as if each move had
+  been undone. After the shot, r does nothing.
 - r asks "Start over?" exactly when there are moves to undo, even if they cancel out. A move that's
   only being tried isn't one, and n or Esc leaves it being tried.
 - In a window smaller than 80 by 24, only q works, and y, n or Esc to answer it. Its question stays
