@@ -379,6 +379,9 @@ pub fn App.call_next_family(edit self) {
 
 pub fn App.has_work_to_lose(self) -> Bool { not @sitting.is_shot and not @sitting.moves.is_empty() }
 
+// Nothing is saved, so quitting loses the tally as well as any moves.
+pub fn App.has_anything_to_lose(self) -> Bool { @has_work_to_lose() or @shots > 0 }
+
 // Nothing calls this. It proves that from any arrangement, following the hints reaches a perfect
 // portrait in no more moves than the assistant said, and that the number falls with each one.
 pub fn following_hints_ends_perfect(take game: App) -> Bool {

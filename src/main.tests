@@ -33,6 +33,23 @@ test "Ctrl-C isn't a success" {
   expect main() == 130
 }
 
+test "once there's a tally, y to q's question is a success, and Ctrl-C doesn't wait for an answer" {
+  run_as_written()
+  (key, code) = each(("y", 0), ("\x03", 130))
+  Env.arguments = ["--seed", "9"]
+  Stdin.after(1s, "syni qnuqnrq")
+  Stdin.after(2s, key)
+  expect main() == code and last_screen().text().contains("Today's portraits won't be kept.")
+}
+
+test "nor does SIGTERM" {
+  run_as_written()
+  Stdin.after(1s, "syq")
+  Signals.after(2s, :term)
+  _ = main()
+  expect Signals.exit_signal == :term and last_screen().text().contains("Close the studio?")
+}
+
 test "the terminal is put back after SIGTERM" {
   run_as_written()  // If the signal were lost, the program would rightly keep running.
   Signals.after(1s, :term)

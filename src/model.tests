@@ -124,8 +124,17 @@ fn Model.start_over(edit self) {
   }
 }
 
+// What q warns of, or none if it quits at once.
+pub fn Model.quit_warning(self) -> Text? {
+  if not @is_shot and not @history.is_empty() {
+    return "This portrait hasn't been taken, and your moves won't be kept."
+  }
+
+  if @album.is_empty() { none } else { "Today's portraits won't be kept." }
+}
+
 fn Model.press_q(edit self) {
-  if not @is_shot and not @history.is_empty() { @asking = :to_quit } else { @has_quit = true }
+  if @quit_warning() is none { @has_quit = true } else { @asking = :to_quit }
 }
 
 // Only q works there, and the answers to its question.

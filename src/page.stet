@@ -135,7 +135,9 @@ fn wording(game: App, question: Question) -> (Text, Text) {
       ("There's film for one shot, and it would leave {missing} ungranted.", "Take the picture?")
     :start_over =>
       ("Everyone will go back to where they arrived, and your moves won't be kept.", "Start over?")
-    :quit => ("This portrait hasn't been taken, and your moves won't be kept.", "Close the studio?")
+    :quit if game.has_work_to_lose() =>
+      ("This portrait hasn't been taken, and your moves won't be kept.", "Close the studio?")
+    :quit => ("Today's portraits won't be kept.", "Close the studio?")
   }
 }
 

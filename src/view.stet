@@ -60,7 +60,11 @@ fn handle_small_window_keys(edit game: App) {
 }
 
 fn quit_or_ask(edit game: App) {
-  if game.has_work_to_lose() { (game.screen, game.question) = (:studio, :quit) } else { ui.quit() }
+  if game.has_anything_to_lose() {
+    (game.screen, game.question) = (:studio, :quit)
+  } else {
+    ui.quit()
+  }
 }
 
 fn handle_answer(edit game: App, question: Question) {

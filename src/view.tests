@@ -91,11 +91,13 @@ fn Player.after_one_move() -> Player {
   player
 }
 
+const moves_warning = "This portrait hasn't been taken, and your moves won't be kept."
+const tally_warning = "Today's portraits won't be kept."
+
 // However its lines are wrapped.
-fn has_whole_quit_question(screen: Str) -> Bool {
+fn has_whole_quit_question(screen: Str, warning: Str = moves_warning) -> Bool {
   text = screen.replace("\n", " ").words().list().join(" ")
-  text.contains("This portrait hasn't been taken, and your moves won't be kept. Close the studio?")
-    and text.contains("y yes n no")
+  text.contains("{warning} Close the studio?") and text.contains("y yes n no")
 }
 
 test "q asks in a small window too, and n or Esc goes back to waiting" {
@@ -423,7 +425,7 @@ fn expect_status_of(model: Model, screen: Str) {
   } else if model.asking is some(:to_start_over) {
     expect asks_to_start_over(screen)
   } else if model.asking is some(:to_quit) {
-    expect verdict.trim() == "Close the studio?"
+    expect model.quit_warning() == "{about.trim()}" and verdict.trim() == "Close the studio?"
   } else if model.has_hint
       and model.advice?.hint() is some(hint)
       and model.picked == hint.from
@@ -578,7 +580,8 @@ fn Duet.shrink_and_press(edit self, window: SmallWindow, strokes: [Stroke]) {
 }
 
 fn expect_small_screen_of(model: Model, screen: Str) {
-  expect has_whole_quit_question(screen) == (model.asking == :to_quit)
+  is_asking = model.quit_warning() is some(warning) and has_whole_quit_question(screen, warning)
+  expect is_asking == (model.asking == :to_quit)
   expect screen.contains("Make the window") == (model.asking != :to_quit)
   expect not screen.contains("picture?") and not screen.contains("over?")
 }
@@ -1147,6 +1150,70 @@ test "whatever is pressed, in a window of any size, no move is thrown away unask
         expect player.game.sitting.moves.first_items(before.sitting.moves.size)
           == before.sitting.moves[..]
       }
+    }
+  }
+}
+
+test "after a perfect portrait q asks, and the n that answers doesn't call the next family" {
+  var player = Player.new(9, 1)
+  photograph = player.press("i i s")
+  question = player.press("q")
+  expect question.lines()[21] == tally_warning and has_whole_quit_question(question, tally_warning)
+  expect player.press("n") == photograph and photograph.contains("The Diarra family")
+  expect photograph.contains("Perfect portraits so far: 1 of 1, 1 with help.")
+  expect player.press("n").contains("The Keïta family")
+  expect has_whole_quit_question(player.press("q"), tally_warning) and not player.session.has_quit()
+  _ = player.press("y")
+  expect player.session.has_quit()
+}
+
+test "after an imperfect one it asks too, and the question can be read and answered at 20 by 6" {
+  var player = Player.new(9, 1)
+  expect has_whole_quit_question(player.press("syaq"), tally_warning)
+  expect player.press(escape).contains("This is how the family had pictured it.")
+  _ = player.resize(20, 6)
+  expect has_whole_quit_question(player.press("q"), tally_warning) and not player.session.has_quit()
+  _ = player.press("y")
+  expect player.session.has_quit()
+}
+
+test "n or Esc keeps the portrait that I was looking at, and the wish or the move being tried" {
+  var player = Player.new(9, 1)
+  before = player.frame_after("sy" + each("", "a", "i", "\t\t", "a\t\t", "n k")).runs()
+  _ = player.press(each("", "p", "?"))
+  _ = if each(true, false) { player.resize(20, 6) } else { player.resize(80, 24) }
+  expect has_whole_quit_question(player.press("q"), tally_warning)
+  _ = player.press(each("n", escape))
+  player.session.resize((80, 24))
+  expect player.frame_after("").runs() == before and not player.session.has_quit()
+}
+
+test "q warns of moves while there are any, and a tally doesn't make r ask" {
+  var player = Player.new(9, 1)
+  expect has_whole_quit_question(player.press("syni q"), moves_warning)
+  expect has_whole_quit_question(player.press("nuq"), tally_warning)
+  expect not asks_to_start_over(player.press("nr")) and player.game.question is none
+}
+
+test "starting at a later family is no tally, so q quits at once" {
+  var player = Player.new(9, 3)
+  _ = player.press("q")
+  expect player.session.has_quit()
+}
+
+test "whatever is pressed, in a window of any size, the tally isn't thrown away unasked" (
+  presses: List<(Stroke, Bool)>,
+) {
+  set_time_limit(120s)
+  var player = Player.new(9, 1)
+  _ = player.press("sy")
+  for (stroke, is_small) in presses.first_items(40) {
+    var screen = if is_small { player.resize(20, 6) } else { player.resize(80, 24) }
+    for key in stroke.keys.chars {
+      was_asked = screen.contains("Close the studio?")
+      screen = player.press("{key}")
+      expect player.session.has_quit() == (was_asked and key == 'y')
+      if player.session.has_quit() { return }
     }
   }
 }

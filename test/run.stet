@@ -58,6 +58,8 @@ fn main() {
   terminal.add("sya".bytes)
   wait_for(terminal, edit screen, "13 of 13 wishes granted")
   terminal.add("q".bytes)
+  wait_for(terminal, edit screen, "Today's portraits won't be kept.")
+  terminal.add("y".bytes)
 
   // Read to the end, since it can't end while the terminal's buffer is full.
   while tasks.limit_waits(10s, () => terminal.next()) is not none {}
