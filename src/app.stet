@@ -65,7 +65,7 @@ pub type App {
   }
 
   // A shot counts once, when it's taken, and as perfect exactly when it grants every wish.
-  claim 0 <= @perfect_shots <= @shots
+  claim 0 <= @perfect_shots <= @shots and if @sitting.is_shot { @shots > 0 }
   claim every method {
     if @sitting.is_shot and not old @sitting.is_shot {
       @shots == old @shots + 1

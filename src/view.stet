@@ -22,6 +22,9 @@ pub fn show(edit game: App, palette: ColorSupport) {
   // Nor can a key start over without going by way of the question.
   claim never uses App.start_over except [App.start_over_or_ask, handle_answer]
 
+  // The same goes for quitting.
+  claim never uses ui.quit except [quit_or_ask, handle_answer]
+
   ui.with_size((columns, rows) => {
     if columns < page.columns or rows < page.rows {
       ui.styled_text(page.small_window(game, rows))
@@ -60,6 +63,13 @@ fn handle_small_window_keys(edit game: App) {
 }
 
 fn quit_or_ask(edit game: App) {
+  // With a shot taken or a move to undo, it asks. Otherwise it quits at once.
+  claim if old game.shots > 0 or (old game.sitting.moves).size > 0 {
+    ui.quit never called and game.question == :quit and game.screen is :studio
+  } else {
+    ui.quit called
+  }
+
   if game.has_anything_to_lose() {
     (game.screen, game.question) = (:studio, :quit)
   } else {
