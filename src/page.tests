@@ -1,5 +1,8 @@
 // The colors of the page, as terminals with fewer of them show it.
+import ./faces { group_of }
+import ./people { Person }
 import ./puzzle { Number }
+import ./studio { Place, Sitter }
 
 data Cell { glyph: Char, ink: tui.Color, paper: tui.Color }
 
@@ -53,5 +56,141 @@ test "in 16 colors, the photograph has Sekou's hair apart from Lassi's robe, and
   (scarf, dress) = (screen[11][33], screen[15][33])
   for backdrop in screen[0][16..37] {
     expect scarf.paper != backdrop.paper and dress.paper != backdrop.paper
+  }
+}
+
+type EarlyNumber = Int where 1 <= it <= 6
+type FewPlaces = List<Place> where it.size <= 20
+
+// Presses Space at each of these places.
+fn played(seed: Int, number: Number, places: [Place]) -> App {
+  var game = App.new(seed, number)
+  for place in places {
+    right = place.column % game.sitting.puzzle.width - game.cursor.column
+    game.move_cursor(i8(right), i8(Int(place.row) - Int(game.cursor.row)))
+    game.pick_or_place()
+  }
+
+  game
+}
+
+// The studio, the photograph, the family's answer and the assistant's portrait.
+fn stages_of(take game: App) -> List<App> {
+  var stages: List<App> = [game]
+  game.shoot()
+  stages.push(game)
+  game.toggle_answer()
+  stages.push(game)
+  game.ask_assistant()
+  stages + [game]
+}
+
+// The game as it is, and at each sheet of its prints.
+fn views_of(game: App) -> List<App> {
+  var views: List<App> = [game]
+  for sheet in 0..print_sheets(game, :true_color).size {
+    var leafing = copy game
+    leafing.screen = :prints(sheet)
+    views.push(leafing)
+  }
+
+  views
+}
+
+// Draws these people where the screen has the family, in 24-bit color, undeveloped and unmarked.
+// The cells that aren't part of a picture have no such color.
+fn plain_drawing(game: App, group: Arrangement) -> List<List<Cell>> {
+  var frame = Frame.new((columns, rows))
+  (width, wanted) = (game.sitting.puzzle.width, game.sitting.puzzle.wishes)
+  whole = portrait.draw(group, width, wanted)
+  if game.screen is :prints(sheet) {
+    frame.put_frame(0, 2, prints.sheets(whole, group, wanted, :true_color)[sheet])
+  } else {
+    whole.put_on(edit frame, 5 + (6 - width) * 7 / 2, 0, :true_color)
+  }
+
+  cells_of(frame, :true_color)
+}
+
+fn drawn_otherwise(game: App, change: fn(Person) -> Person) -> List<List<Cell>> {
+  sitters = game.preview().sitters.map(sitter => Sitter { ..sitter, person: change(sitter.person) })
+  plain_drawing(game, group_of(sitters))
+}
+
+type Material = skin | hair | cloth | backdrop | other
+
+// Returns what each cell's ink and paper depict, if it's part of a picture. Skin is whatever
+// changes with people's complexions, hair with their age and cloth with their outfits.
+fn materials_of(game: App, screen: [List<Cell>]) -> Map<(Int, Int), (Material, Material)> {
+  plain = plain_drawing(game, game.preview())
+  variants = [
+    (Material.skin, drawn_otherwise(game, it => Person { ..it, complexion: it.complexion + 1 })),
+    (Material.hair, drawn_otherwise(game, it => Person { ..it, is_gray: not it.is_gray })),
+    // Every third outfit has a headwrap of the same shape.
+    (Material.cloth, drawn_otherwise(game, it => Person { ..it, outfit: it.outfit + 3 })),
+  ]
+
+  var empty = Frame.new((columns, rows))
+  portrait.draw(group_of([]), 1, []).put_on(edit empty, 0, 0, :true_color)
+  stripes = cells_of(empty, :true_color)[0].map(cell => cell.paper)
+
+  var found = Map<(Int, Int), (Material, Material)>()
+  for row, line in plain {
+    for column, cell in line {
+      if cell.ink is not :rgb(_, _, _) { continue }
+      var ink = Material.other, paper = Material.other
+      if cell.paper is not :usual and stripes.has(cell.paper) { paper = :backdrop }
+      for (material, drawing) in variants {
+        if drawing[row][column].ink != cell.ink { ink = material }
+        if drawing[row][column].paper != cell.paper { paper = material }
+      }
+
+      // A mark takes the place of the ink.
+      if screen[row][column].glyph != cell.glyph { ink = :other }
+      found[(column, row)] = (ink, paper)
+    }
+  }
+
+  found
+}
+
+fn expect_readable_in_16_colors(game: App) {
+  screen = screen_of(game, :ansi16)
+  var uses = Map<Text, Set<Material>>()
+  for (column, row), (ink, paper) in materials_of(game, screen) {
+    cell = screen[row][column]
+    uses.get_or_insert("{cell.ink}", Set()).add(ink)
+    uses.get_or_insert("{cell.paper}", Set()).add(paper)
+
+    // Hair stands out from the furniture too, and so do eyes and marks from what they're on.
+    if ink is :hair and paper is not :hair or cell.glyph is '•' | '┃' | '►' {
+      expect cell.ink != cell.paper
+    }
+  }
+
+  expect uses.any((_, materials) => materials.has(:skin)) or game.screen is :prints(_)
+  for _, materials in uses {
+    if materials.has(:skin) { expect materials.keys() == [:skin] }
+
+    // Anyone may be put in front of anyone, so no two of these can share a color.
+    expect [Material.hair, :cloth, :backdrop].count(it => materials.has(it)) <= 1
+  }
+}
+
+test "in 16 colors, skin, hair, cloth and the backdrop can be told apart in every view" (
+  seed: Int,
+  number: EarlyNumber,
+  places: FewPlaces,
+) {
+  set_time_limit(120s)
+  for stage in stages_of(played(seed, number, places)) {
+    for view in views_of(stage) { expect_readable_in_16_colors(view) }
+  }
+}
+
+test "so they can for a family of 18, which wears every cloth" {
+  set_time_limit(120s)
+  for stage in stages_of(App.new(each(3, 1960), 6)) {
+    for view in views_of(stage) { expect_readable_in_16_colors(view) }
   }
 }
