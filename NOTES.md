@@ -30,6 +30,8 @@ None.
 12. A portrait that had a hint never passes for one that had none.
 13. Starting over puts every person back exactly where they arrived.
 14. r never throws my moves away without asking.
+15. In 16 colors, only skin has skin's color, in every view of the family. That's about the pictures:
+    the words beside them still use red for who is hidden and what's refused.
 
 ## Other rules that a player would notice
 - The rows from the camera back are the mat, the bench, the floor and the step. Anyone may be put in
@@ -44,9 +46,9 @@ None.
   each is titled by its couple, with the grandparents' own child first: "Fanta and Karim".
 - Where a hidden head rises above the person in front, it's drawn as a dome of hair, or as headwear
   that comes down over the brow. It has no eyes, no skin, and nothing shaped like a forehead.
-- In 16 colors, until the shot, nobody's clothes or headwear have the backdrop's color, and neither
-  they, the backdrop nor the bench have skin's. So the backdrop is gray there, the bench is yellow,
-  and nobody wears red.
+- In 16 colors, no clothes or headwear have the backdrop's color, and hair never has the color of the
+  backdrop or of the clothes behind it. So the backdrop is gray there, the bench is yellow, and
+  nobody wears red. The photograph and its prints keep the studio's colors.
 - A print takes in headwear and shoulders where it can do so without letting another face in.
 - A move is previewed, wishes and all, before it's made. Pressing s in the middle of one makes it.
 - The game asks before a shot that leaves a wish ungranted.

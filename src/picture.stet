@@ -21,17 +21,17 @@ pub type Ansi =
   | bright_cyan
   | bright_white
 
-// `ansi` is what stands for it on a terminal with 16 colors. Without one, the nearest is used, and
-// that's often the same for colors that have to be told apart.
-pub data Color { red: u8, green: u8, blue: u8, ansi: Ansi? = none }
+// `ansi` is what stands for it on a terminal with 16 colors. It's chosen by hand, since the nearest
+// is often the same for colors that have to be told apart.
+pub data Color { red: u8, green: u8, blue: u8, ansi: Ansi }
 
 // Takes a color as 0xRRGGBB.
-pub fn color(code: u32, ansi: Ansi? = none) -> Color {
+pub fn color(code: u32, ansi: Ansi) -> Color {
   Color { red: u8.wrap(code >> 16), green: u8.wrap(code >> 8), blue: u8.wrap(code), ansi }
 }
 
 pub fn Color.on_terminal(self, palette: ColorSupport) -> tui.Color {
-  if palette is :ansi16 and @ansi is some(ansi) { return :numbered(u8(Int(ansi))) }
+  if palette is :ansi16 { return :numbered(u8(Int(@ansi))) }
   :rgb(@red, @green, @blue)
 }
 
@@ -84,11 +84,12 @@ pub fn Picture.darken_outside(edit self, area: Area) {
 
 fn darker(shade: Color) -> Color {
   // The last eight of the 16 colors are the first eight, made brighter.
-  ansi = shade.ansi.map(lit => Ansi.all[Int(lit) % 8])
+  ansi = Ansi.all[Int(shade.ansi) % 8]
   Color { red: shade.red / 2, green: shade.green / 2, blue: shade.blue / 2, ansi }
 }
 
-// Turns it into a warm black-and-white photograph.
+// Turns it into a warm black-and-white photograph. 16 colors have too few grays to tell people
+// apart by, so there it looks as it did.
 pub fn Picture.develop(edit self) {
   for edit line in @lines {
     for edit cell in line {
@@ -100,7 +101,7 @@ pub fn Picture.develop(edit self) {
 // It's exposed for the faces: red counts most, and the brightest cloth burns out to white.
 fn sepia(shade: Color) -> Color {
   light = min((7 * Int(shade.red) + 4 * Int(shade.green) + shade.blue) / 10, 255)
-  Color { red: u8(light), green: u8(light * 93 / 100), blue: u8(light * 80 / 100) }
+  Color { ..shade, red: u8(light), green: u8(light * 93 / 100), blue: u8(light * 80 / 100) }
 }
 
 pub fn Picture.put_on(self, edit frame: Frame, left: Int, top: Int, palette: ColorSupport) {

@@ -15,7 +15,7 @@ const rows = 21
 
 const gap = 2
 const caption_rows = 2
-const border = color(0xF4EFE2)
+const border = color(0xF4EFE2, :bright_white)
 
 // Returns as many sheets as it takes to show a print of each order.
 pub fn sheets(
