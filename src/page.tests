@@ -194,3 +194,17 @@ test "so they can for a family of 18, which wears every cloth" {
     for view in views_of(stage) { expect_readable_in_16_colors(view) }
   }
 }
+
+test "in 16 colors, Sekou's hair stays while The in-laws is selected, and the crop is marked" {
+  var game = if each(false, true) { after_shot(3, 6) } else { App.new(3, 6) }
+  game.select_next(2)
+  expect game.selected_wish() is some(:print(order)) and order.title == "The in-laws"
+
+  screen = screen_of(game, :ansi16)
+  dome = screen[9][23]
+  expect dome.glyph == '▇' and dome.ink != dome.paper and dome.ink != screen[8][23].paper
+  for (column, row, glyph) in [(34, 4, '┏'), (47, 4, '┓'), (34, 13, '┗'), (47, 13, '┛')] {
+    corner = screen[row][column]
+    expect corner.glyph == glyph and corner.ink != corner.paper
+  }
+}
