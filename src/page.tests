@@ -85,9 +85,14 @@ fn stages_of(take game: App) -> List<App> {
   stages + [game]
 }
 
-// The game as it is, and at each sheet of its prints.
+// The game as it is, with each print selected, and at each sheet of its prints.
 fn views_of(game: App) -> List<App> {
-  var views: List<App> = [game]
+  var views: List<App> = [game], looking = copy game
+  for _ in game.sitting.puzzle.wishes {
+    looking.select_next(1)
+    if looking.selected_wish() is some(:print(_)) { views.push(looking) }
+  }
+
   for sheet in 0..print_sheets(game, :true_color).size {
     var leafing = copy game
     leafing.screen = :prints(sheet)
@@ -163,7 +168,7 @@ fn expect_readable_in_16_colors(game: App) {
     uses.get_or_insert("{cell.paper}", Set()).add(paper)
 
     // Hair stands out from the furniture too, and so do eyes and marks from what they're on.
-    if ink is :hair and paper is not :hair or cell.glyph is '•' | '┃' | '►' {
+    if ink is :hair and paper is not :hair or "•┏┓┃┗┛►◄".char_list().has(cell.glyph) {
       expect cell.ink != cell.paper
     }
   }
