@@ -48,7 +48,8 @@ None.
   that comes down over the brow. It has no eyes, no skin, and nothing shaped like a forehead.
 - In 16 colors, no clothes or headwear have the backdrop's color, and hair never has the color of the
   backdrop or of the clothes behind it. So the backdrop is gray there, the bench is yellow, and
-  nobody wears red. The photograph and its prints keep the studio's colors.
+  nobody wears red. The photograph and its prints keep the studio's colors. Selecting a print dims
+  nothing there, and its crop is marked in white on black.
 - A print takes in headwear and shoulders where it can do so without letting another face in.
 - A move is previewed, wishes and all, before it's made. Pressing s in the middle of one makes it.
 - The game asks before a shot that leaves a wish ungranted.

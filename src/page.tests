@@ -150,8 +150,8 @@ fn materials_of(game: App, screen: [List<Cell>]) -> Map<(Int, Int), (Material, M
         if drawing[row][column].paper != cell.paper { paper = material }
       }
 
-      // A mark takes the place of the ink.
-      if screen[row][column].glyph != cell.glyph { ink = :other }
+      // A mark or a pointer takes the place of whatever was in its cell.
+      if screen[row][column].glyph != cell.glyph { (ink, paper) = (:other, :other) }
       found[(column, row)] = (ink, paper)
     }
   }
@@ -167,9 +167,14 @@ fn expect_readable_in_16_colors(game: App) {
     uses.get_or_insert("{cell.ink}", Set()).add(ink)
     uses.get_or_insert("{cell.paper}", Set()).add(paper)
 
-    // Hair stands out from the furniture too, and so do eyes and marks from what they're on.
-    if ink is :hair and paper is not :hair or "•┏┓┃┗┛►◄".char_list().has(cell.glyph) {
+    // Hair stands out from the furniture too, and so do eyes and pointers from what they're on.
+    if ink is :hair and paper is not :hair or cell.glyph is '•' | '►' | '◄' {
       expect cell.ink != cell.paper
+    }
+
+    // With nothing dimmed, the marks are all there is to show the crop.
+    if cell.glyph is '┏' | '┓' | '┃' | '┗' | '┛' {
+      expect cell.ink == :numbered(15) and cell.paper == :black
     }
   }
 

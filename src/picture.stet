@@ -56,6 +56,12 @@ pub fn Picture.paint(edit self, column: Int, row: Int, shape: Str, ink: Color) {
   }
 }
 
+// Paints a thin mark. In 16 colors it's put on black, or it would be lost among the bright clothes.
+pub fn Picture.mark(edit self, column: Int, row: Int, glyph: Char, ink: Color) {
+  edit cell = @lines[row][column]
+  cell = Cell { glyph, ink, paper: Color { ..cell.paper, ansi: :black } }
+}
+
 // Paints cells that nothing shows through.
 pub fn Picture.fill(edit self, column: Int, row: Int, pattern: Str, ink: Color, paper: Color) {
   for offset, glyph in pattern.char_list() {
@@ -73,6 +79,7 @@ pub fn Picture.cut(self, area: Area) -> Picture {
   }
 }
 
+// Nothing is darkened in 16 colors, where the darker ones are taken by hair and skin.
 pub fn Picture.darken_outside(edit self, area: Area) {
   for row, edit line in @lines {
     for column, edit cell in line {
@@ -83,9 +90,7 @@ pub fn Picture.darken_outside(edit self, area: Area) {
 }
 
 fn darker(shade: Color) -> Color {
-  // The last eight of the 16 colors are the first eight, made brighter.
-  ansi = Ansi.all[Int(shade.ansi) % 8]
-  Color { red: shade.red / 2, green: shade.green / 2, blue: shade.blue / 2, ansi }
+  Color { ..shade, red: shade.red / 2, green: shade.green / 2, blue: shade.blue / 2 }
 }
 
 // Turns it into a warm black-and-white photograph. 16 colors have too few grays to tell people

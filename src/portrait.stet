@@ -66,15 +66,15 @@ pub fn mark_crop(edit canvas: Picture, cut: Crop) {
   canvas.darken_outside(area)
   for row in area.top..area.bottom {
     (left, right) = if row == area.top {
-      ("┏", "┓")
+      ('┏', '┓')
     } else if row == area.bottom - 1 {
-      ("┗", "┛")
+      ('┗', '┛')
     } else {
-      ("┃", "┃")
+      ('┃', '┃')
     }
 
-    canvas.paint(area.left, row, left, grease_pencil)
-    canvas.paint(area.right - 1, row, right, grease_pencil)
+    canvas.mark(area.left, row, left, grease_pencil)
+    canvas.mark(area.right - 1, row, right, grease_pencil)
   }
 }
 
