@@ -218,3 +218,27 @@ test "in 16 colors, Sekou's hair stays while The in-laws is selected, and the cr
     expect corner.glyph == glyph and corner.ink != corner.paper
   }
 }
+
+// Returns how light one of the 256 colors is, from 0 to 255, or none if it isn't a gray.
+fn gray_level(shade: tui.Color) -> Int? {
+  :numbered(number) = shade else return none
+  if number >= 232 { return 8 + 10 * (Int(number) - 232) }
+  [(16, 0), (59, 95), (102, 135), (145, 175), (188, 215), (231, 255)].first_where(
+    gray => gray.0 == number
+  )?.1
+}
+
+test "in 256 colors, the Keïta family's photograph is gray, with 11 clear faces" {
+  picture = screen_of(after_shot(1960, 6), :ansi256)[..17].flat_map(line => copy line[5..49])
+  for cell in picture {
+    expect gray_level(cell.ink) is not none and gray_level(cell.paper) is not none
+  }
+
+  features = picture.filter(cell => cell.glyph is '•' | '-' | '‿')
+  expect features.size == 3 * 11
+  for cell in features {
+    expect gray_level(cell.ink) is some(ink)
+      and gray_level(cell.paper) is some(skin)
+      and skin - ink > 100
+  }
+}
