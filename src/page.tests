@@ -242,3 +242,44 @@ test "in 256 colors, the Keïta family's photograph is gray, with 11 clear faces
       and skin - ink > 100
   }
 }
+
+fn expect_black_and_white_in_256_colors(game: App) {
+  screen = screen_of(game, :ansi256)
+  for (column, row), (_, paper) in materials_of(game, screen) {
+    cell = screen[row][column]
+    ink = gray_level(cell.ink) else panic("{cell.ink} isn't gray")
+
+    // A print's border has the terminal's own background.
+    if cell.paper is :usual { continue }
+    behind = gray_level(cell.paper) else panic("{cell.paper} isn't gray")
+
+    // Outside a crop, a face has half the light.
+    if paper is :skin and cell.glyph is '•' | '-' | '‿' {
+      expect behind - ink > if game.selected is none { 100 } else { 50 }
+    }
+  }
+}
+
+test "in 256 colors, every view of a photograph is gray, with clear eyes and mouths" (
+  seed: Int,
+  number: EarlyNumber,
+  places: FewPlaces,
+) {
+  set_time_limit(120s)
+  var game = played(seed, number, places)
+  game.shoot()
+  for view in views_of(game) { expect_black_and_white_in_256_colors(view) }
+}
+
+test "so is every view of the Keïta family's" {
+  for view in views_of(after_shot(1960, 6)) { expect_black_and_white_in_256_colors(view) }
+}
+
+test "the studio and the perfect portraits are given the same colors at 256 as in 24-bit" {
+  for stage in stages_of(App.new(1960, 3)) {
+    if stage.sitting.is_shot and stage.showing is :own { continue }
+    for view in views_of(stage) {
+      expect draw(view, :ansi256).runs() == draw(view, :true_color).runs()
+    }
+  }
+}
