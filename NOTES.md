@@ -50,6 +50,7 @@ None.
   backdrop or of the clothes behind it. So the backdrop is gray there, the bench is yellow, and
   nobody wears red. The photograph and its prints keep the studio's colors. Selecting a print dims
   nothing there, and its crop is marked in white on black.
+- The photograph and its prints are sepia in 24-bit color, and plain gray in 256 colors.
 - A print takes in headwear and shoulders where it can do so without letting another face in.
 - A move is previewed, wishes and all, before it's made. Pressing s in the middle of one makes it.
 - The game asks before a shot that leaves a wish ungranted.

@@ -66,7 +66,7 @@ fn help_page() -> Frame {
 
 pub fn print_sheets(game: App, palette: ColorSupport) -> List<Frame> {
   group = game.preview()
-  prints.sheets(photograph(game, group), group, game.sitting.puzzle.wishes, palette)
+  prints.sheets(photograph(game, group, palette), group, game.sitting.puzzle.wishes, palette)
 }
 
 fn prints_page(game: App, sheet: Size, palette: ColorSupport) -> Frame {
@@ -91,7 +91,7 @@ fn studio_page(game: App, palette: ColorSupport) -> Frame {
   group = game.preview()
   unused = studio.max_width - game.sitting.puzzle.width
   left = studio_left + unused * portrait.place_width / 2
-  marked_portrait(game, group).put_on(edit frame, left - portrait.margin, 0, palette)
+  marked_portrait(game, group, palette).put_on(edit frame, left - portrait.margin, 0, palette)
   plan.draw(edit frame, left, plan_top, game, group)
   frame.put_frame(wishes_left, 0, wish_list.draw(game, group))
   if game.question is some(question) {
@@ -104,14 +104,14 @@ fn studio_page(game: App, palette: ColorSupport) -> Frame {
   frame
 }
 
-fn photograph(game: App, group: Arrangement) -> Picture {
+fn photograph(game: App, group: Arrangement, palette: ColorSupport) -> Picture {
   var canvas = portrait.draw(group, game.sitting.puzzle.width, game.sitting.puzzle.wishes)
-  if game.sitting.is_shot and game.showing is :own { canvas.develop() }
+  if game.sitting.is_shot and game.showing is :own { canvas.develop(palette) }
   canvas
 }
 
-fn marked_portrait(game: App, group: Arrangement) -> Picture {
-  var canvas = photograph(game, group)
+fn marked_portrait(game: App, group: Arrangement, palette: ColorSupport) -> Picture {
+  var canvas = photograph(game, group, palette)
   if game.selected_wish() is some(:print(order)) {
     portrait.mark_crop(edit canvas, crop.framed(group, order.faces))
   }

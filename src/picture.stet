@@ -93,20 +93,27 @@ fn darker(shade: Color) -> Color {
   Color { ..shade, red: shade.red / 2, green: shade.green / 2, blue: shade.blue / 2 }
 }
 
-// Turns it into a warm black-and-white photograph. 16 colors have too few grays to tell people
-// apart by, so there it looks as it did.
-pub fn Picture.develop(edit self) {
+// Turns it into a black-and-white photograph. 16 colors have too few grays to tell people apart by,
+// so there it looks as it did.
+pub fn Picture.develop(edit self, palette: ColorSupport) {
   for edit line in @lines {
     for edit cell in line {
-      cell = Cell { ..cell, ink: sepia(cell.ink), paper: sepia(cell.paper) }
+      cell = Cell {
+        ..cell,
+        ink: developed(cell.ink, palette),
+        paper: developed(cell.paper, palette),
+      }
     }
   }
 }
 
 // It's exposed for the faces: red counts most, and the brightest cloth burns out to white.
-fn sepia(shade: Color) -> Color {
+fn developed(shade: Color, palette: ColorSupport) -> Color {
   light = min((7 * Int(shade.red) + 4 * Int(shade.green) + shade.blue) / 10, 255)
-  Color { ..shade, red: u8(light), green: u8(light * 93 / 100), blue: u8(light * 80 / 100) }
+
+  // It's toned sepia, except where that would be rounded to green or pink.
+  (green, blue) = if palette is :ansi256 { (100, 100) } else { (93, 80) }
+  Color { ..shade, red: u8(light), green: u8(light * green / 100), blue: u8(light * blue / 100) }
 }
 
 pub fn Picture.put_on(self, edit frame: Frame, left: Int, top: Int, palette: ColorSupport) {
