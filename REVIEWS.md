@@ -1,5 +1,7 @@
 # Reviews
 
+The owner has since decided all four of the points that are raised below. NOTES.md has the rules.
+
 ## 2027-01-09, at 4c3b409: no bug found
 
 **What I tried**, all in the built program, on a terminal:
