@@ -2,44 +2,21 @@
 import extra/tui { Frame }
 import ./crop
 import ./faces { face_area, text_of }
-import ./fixtures { as_planned }
+import ./fixtures { as_planned, is_perfect }
 import ./model { Model }
+import ./player {
+  Player, escape, keys_to, lead_adja_to_the_mat, move_fanta_to_the_mat, swap_moussa_and_oumou,
+}
 import ./portrait
 import ./prints
 import ./puzzle { Number }
+import ./screens {
+  asks_to_start_over, has_whole, has_whole_quit_question, hints_shown, moves_warning, plan_of,
+  tally_warning, text_at,
+}
 import ./search
 import ./studio { Place }
 import ./words
-
-const escape = "\x1b"
-
-type Player { game: App, session: ui.Session }
-
-fn Player.new(seed: Int, number: Number) -> Player {
-  Player { game: App.new(seed, number), session: ui.Session.new((80, 24)) }
-}
-
-// Returns the text on the screen after these keys.
-fn Player.press(edit self, keys: Str) -> Text { @frame_after(keys).text() }
-
-fn Player.frame_after(edit self, keys: Str) -> Frame {
-  @session.send_keys(keys, uses_alt: false)
-  edit game = @game
-  @session.render((edit provider) => with ui.View = edit provider { show(edit game, :true_color) })
-}
-
-// Returns the text on the screen once the window has this size.
-fn Player.resize(edit self, columns: Int, rows: Int) -> Text {
-  @session.resize((columns, rows))
-  @press("")
-}
-
-// Returns keys that reach this place from anywhere, by way of the front left corner.
-fn keys_to(place: Place) -> Text {
-  "hhhhhjjj" + "l".repeat(place.column) + "k".repeat(Int(place.row))
-}
-
-fn Player.place_of(self, who: Size) -> Place { @game.sitting.group.sitters[who].place }
 
 test "the plan names everyone, and marks the cursor" {
   var player = Player.new(1, each(1, 6))
@@ -82,22 +59,6 @@ test "a window that's too small says so, and takes no key but q" {
   expect player.press("l ksi").contains("at least 80 by 24") and player.game == App.new(1, 1)
   _ = player.press("q")
   expect player.session.has_quit()
-}
-
-// Assa and Karim have changed places.
-fn Player.after_one_move() -> Player {
-  var player = Player.new(1960, 6)
-  _ = player.press(" l ")
-  player
-}
-
-const moves_warning = "This portrait hasn't been taken, and your moves won't be kept."
-const tally_warning = "Today's portraits won't be kept."
-
-// However its lines are wrapped.
-fn has_whole_quit_question(screen: Str, warning: Str = moves_warning) -> Bool {
-  text = screen.replace("\n", " ").words().list().join(" ")
-  text.contains("{warning} Close the studio?") and text.contains("y yes n no")
 }
 
 test "q asks in a small window too, and n or Esc goes back to waiting" {
@@ -146,15 +107,6 @@ test "a screen of any size can be drawn" (columns: u8, rows: u8) {
   _ = player.press("")
 }
 
-// Returns the screen once everyone has been led to their place in the solution.
-fn Player.solve(edit self) -> Text {
-  for who, sitter in copy @game.sitting.puzzle.answer().sitters {
-    _ = @press("{keys_to(@place_of(who))} {keys_to(sitter.place)} ")
-  }
-
-  @press("")
-}
-
 test "the keys can grant every wish, and the list ticks them off" {
   var player = Player.new(2, each(1, 3, 6))
   count = player.game.sitting.puzzle.wishes.size
@@ -182,11 +134,6 @@ test "Tab explains each wish in turn, and none of the words are cut off" {
 test "a long seed is shown in full" {
   var player = Player.new(1736423040123456789, 1)
   expect player.press("").contains("seed 1736423040123456789")
-}
-
-// Whether the text is on the screen, and isn't just the start of a longer word or number.
-fn has_whole(screen: Str, text: Str) -> Bool {
-  screen.replace(",", " ").replace("\n", " ").contains(text.replace(",", " ") + " ")
 }
 
 fn expect_nothing_cut_off(seed: Int, number: Number) {
@@ -354,18 +301,6 @@ test "? shows how to play, and changes nothing" {
   expect player.press("lisy" + each("?", " ", escape)) == before
 }
 
-// Returns the text in these columns of one line of the screen.
-fn cells(screen: Str, line: Int, left: Int, count: Int) -> Text {
-  var text = ""
-  for glyph in screen.lines()[line].pad_end(80).char_list()[left..left + count] {
-    text.push_char(glyph)
-  }
-
-  text
-}
-
-fn hints_shown(screen: Str) -> Text { cells(screen, 2, 51, 29).trim() }
-
 fn studio_left(model: Model) -> Int { 6 + (6 - model.family.width) * 7 / 2 }
 
 // The plan, the portrait and the ticks all have to tell of the model's arrangement.
@@ -374,7 +309,7 @@ fn expect_screen_of(model: Model, screen: Str) {
   left = studio_left(model)
   for place in search.all_places(width) {
     name = if group.who_is_at(place) is some(who) { words.name(group, who) } else { "·" }
-    written = cells(screen, 20 - Int(place.row), left + 7 * place.column, 7)
+    written = text_at(screen, 20 - Int(place.row), left + 7 * place.column, 7)
     is_moved = model.led_to is not none
       and group.who_is_at(place) is some(who)
       and model.places[who] != place
@@ -386,14 +321,15 @@ fn expect_screen_of(model: Model, screen: Str) {
   drawn = text_of(portrait.draw(group, width, wanted))
   for line in 0..portrait.rows {
     for column in 0..width {
-      expect cells(screen, line, left + 7 * column + 1, 5) == cells(drawn, line, 7 * column + 2, 5)
+      expect text_at(screen, line, left + 7 * column + 1, 5)
+        == text_at(drawn, line, 7 * column + 2, 5)
     }
   }
 
   granted = wanted.map(wish => wish.is_granted(group))
-  ticks = List.filled_by(17, line => cells(screen, 3 + line, 51, 1)).filter(tick => tick != " ")
+  ticks = List.filled_by(17, line => text_at(screen, 3 + line, 51, 1)).filter(tick => tick != " ")
   expect ticks.map(tick => tick == "✓") == granted
-  expect cells(screen, 1, 51, 29).trim()
+  expect text_at(screen, 1, 51, 29).trim()
     == "{granted.count(it => it)} of {wanted.size} wishes granted"
   expect hints_shown(screen) == match model.hints {
     0 => ""
@@ -401,7 +337,7 @@ fn expect_screen_of(model: Model, screen: Str) {
     else => "{model.hints} hints"
   }
 
-  expect cells(screen, 20, 51, 29).trim() == "Family {model.number}, seed {model.seed}"
+  expect text_at(screen, 20, 51, 29).trim() == "Family {model.number}, seed {model.seed}"
 }
 
 // The names in red are those of the hidden people. Whoever is being led is in yellow instead.
@@ -419,7 +355,7 @@ fn expect_hidden_in_red(model: Model, frame: Frame) {
 fn expect_status_of(model: Model, screen: Str) {
   (group, wanted) = (model.shown(), model.family.wishes)
   missing = wanted.count(wish => not wish.is_granted(group))
-  (about, verdict) = (cells(screen, 21, 0, 80), cells(screen, 22, 0, 80))
+  (about, verdict) = (text_at(screen, 21, 0, 80), text_at(screen, 22, 0, 80))
   if model.asking is some(:to_shoot) {
     expect about.contains("leave {missing.with_noun("wish", "wishes")} ungranted")
   } else if model.asking is some(:to_start_over) {
@@ -458,8 +394,8 @@ fn expect_status_of(model: Model, screen: Str) {
     // The pointers at the cursor's face are drawn over the corners.
     area = portrait.area_of(crop.framed(group, order.faces))
     left = studio_left(model) - portrait.margin
-    expect cells(screen, area.top, left + area.left, 1) is "┏" | "►"
-    expect cells(screen, area.bottom - 1, left + area.right - 1, 1) is "┛" | "◄"
+    expect text_at(screen, area.top, left + area.left, 1) is "┏" | "►"
+    expect text_at(screen, area.bottom - 1, left + area.right - 1, 1) is "┛" | "◄"
   }
 }
 
@@ -493,8 +429,8 @@ fn expect_pointers_of(model: Model, screen: Str) {
   if not model.is_shot and group.who_is_at(model.cursor) is some(who) {
     face = face_area(group.sitters[who], model.family.width)
     left = studio_left(model) - portrait.margin
-    expect cells(screen, face.bottom - 1, left + face.left - 1, 1) == "►"
-    expect cells(screen, face.bottom - 1, left + face.right, 1) == "◄"
+    expect text_at(screen, face.bottom - 1, left + face.left - 1, 1) == "►"
+    expect text_at(screen, face.bottom - 1, left + face.right, 1) == "◄"
   } else {
     expect not screen.contains("►")
   }
@@ -753,17 +689,6 @@ test "the photograph is developed, but the studio and the perfect portraits are 
   expect not is_in_color(player.frame_after("i"))
 }
 
-fn Player.is_as_arrived(self) -> Bool { @game.preview() == @game.sitting.puzzle.arrival }
-
-// Returns the screen once everyone has been led to their place in this plan.
-fn Player.arrange(edit self, plan: Str) -> Text {
-  for who, sitter in as_planned(@game.sitting.group, plan).sitters {
-    _ = @press("{keys_to(@place_of(who))} {keys_to(sitter.place)} ")
-  }
-
-  @press("")
-}
-
 fn suggests_swap(screen: Str, a: Str, b: Str) -> Bool {
   screen.contains("Hint: {a} and {b} swap.") or screen.contains("Hint: {b} and {a} swap.")
 }
@@ -924,14 +849,6 @@ test "the model agrees with each hint, down to the last" {
   expect_model_agrees(1960, each(1, 3, 6), steps)
 }
 
-// The names in each row of the plan, from the step to the mat.
-fn plan_of(screen: Str) -> List<Text> {
-  List.filled_by(4, row => {
-    names = cells(screen, 17 + row, 0, 50).replace("[", " ").replace("]", " ").words().list()
-    names[1..].join(" ")
-  })
-}
-
 test "after an imperfect shot, i shows how near I came, and changes nothing" {
   var player = Player.new(9, 1)
   question = player.press("s")
@@ -988,18 +905,6 @@ test "after the shot, i shows where the hints would have led, whether or not I h
   ])
 
   expect_model_agrees(1960, each(3, 6), steps)
-}
-
-// These are for the first family of seed 9, whose portrait is perfect after the first two moves.
-const swap_moussa_and_oumou = "hhjjjkkk lljj "
-const lead_adja_to_the_mat = "llkkk hjjj"
-const move_fanta_to_the_mat = "llkkkj jj "
-
-fn asks_to_start_over(screen: Str) -> Bool {
-  cells(screen, 21, 0, 80).trim()
-      == "Everyone will go back to where they arrived, and your moves won't be kept."
-    and cells(screen, 22, 0, 80).trim() == "Start over?"
-    and cells(screen, 23, 0, 80).trim() == "y yes  n no"
 }
 
 test "r asks, and y brings back the first screen, with nothing to undo or to lose" {
