@@ -67,3 +67,25 @@ pub fn Player.after_one_move() -> Player {
 pub const swap_moussa_and_oumou = "hhjjjkkk lljj "
 pub const lead_adja_to_the_mat = "llkkk hjjj"
 pub const move_fanta_to_the_mat = "llkkkj jj "
+
+// What a generated game may press.
+pub table Stroke      | keys: Str {
+  left                | "h"
+  right               | "l"
+  up                  | "k"
+  down                | "j"
+  space               | " "
+  enter               | "\r"
+  esc                 | "\x1b"
+  tab                 | "\t"
+  undo                | "u"
+  start_over          | "r"
+  start_over_then_yes | "ry"
+  shoot               | "s"
+  yes                 | "y"
+  shoot_then_yes      | "sy"
+  no_or_next          | "n"
+  answer              | "a"
+  assistant           | "i"
+  quit                | "q"
+}
