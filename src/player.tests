@@ -89,3 +89,29 @@ pub table Stroke      | keys: Str {
   assistant           | "i"
   quit                | "q"
 }
+
+// One key of a longer game, with the screen that it was pressed on.
+pub data Keypress { key: Char, screen: Text, before: App, after: App, has_quit: Bool }
+
+// Plays the first 40 strokes, or until the game quits. Those that are paired with true are pressed
+// in the small window.
+pub fn Player.play_while_resizing(
+  edit self,
+  strokes: [(Stroke, Bool)],
+  small_window: (Int, Int),
+) -> List<Keypress> {
+  var presses = List<Keypress>()
+  for (stroke, is_small) in strokes.first_items(40) {
+    (columns, rows) = if is_small { small_window } else { (80, 24) }
+    var screen = @resize(columns, rows)
+    for key in stroke.keys.chars {
+      before = copy @game
+      pressed_on = replace(edit screen, @press("{key}"))
+      has_quit = @session.has_quit()
+      presses.push(Keypress { key, screen: pressed_on, before, after: @game, has_quit })
+      if has_quit { return presses }
+    }
+  }
+
+  presses
+}

@@ -25,6 +25,8 @@ pub fn plan_of(screen: Str) -> List<Text> {
 
 pub fn hints_shown(screen: Str) -> Text { text_at(screen, 2, 51, 29).trim() }
 
+pub fn moves_remaining(screen: Str) -> Int? { screen.lines()[22].cut_text(" move").0.to_int() }
+
 pub fn asks_to_start_over(screen: Str) -> Bool {
   text_at(screen, 21, 0, 80).trim()
       == "Everyone will go back to where they arrived, and your moves won't be kept."

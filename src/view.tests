@@ -2,15 +2,9 @@
 import extra/tui { Frame }
 import ./duet { SmallWindow, Step, expect_model_agrees }
 import ./fixtures { as_planned }
-import ./player {
-  Player, Stroke, escape, keys_to, lead_adja_to_the_mat, move_fanta_to_the_mat,
-  swap_moussa_and_oumou,
-}
+import ./player { Player, escape, keys_to }
 import ./puzzle { Number }
-import ./screens {
-  asks_to_start_over, has_whole, has_whole_quit_question, hints_shown, moves_warning, plan_of,
-  tally_warning,
-}
+import ./screens { has_whole, hints_shown, moves_remaining, plan_of }
 import ./search
 import ./studio { Place }
 import ./words
@@ -58,25 +52,6 @@ test "a window that's too small says so, and takes no key but q" {
   expect player.session.has_quit()
 }
 
-test "q asks in a small window too, and n or Esc goes back to waiting" {
-  var player = Player.after_one_move()
-  before = player.press("")
-  _ = player.resize(70, 20)
-  screen = player.press("q")
-  expect not player.session.has_quit() and has_whole_quit_question(screen)
-  expect player.press(each("n", escape)).contains("Make the window at least 80 by 24")
-  expect player.resize(80, 24) == before and before.contains("Karim [Assa]")
-  expect player.press("u").contains("[Assa]  Karim")
-}
-
-test "the question stays through a resize, and can be read and answered at 20 by 6" {
-  var player = Player.after_one_move()
-  _ = player.press("q")
-  expect has_whole_quit_question(player.resize(20, 6))
-  _ = player.press("y")
-  expect player.session.has_quit()
-}
-
 test "the shutter's question waits for the window to grow" {
   var player = Player.new(1960, 6)
   _ = player.press("s")
@@ -86,16 +61,6 @@ test "the shutter's question waits for the window to grow" {
   _ = player.resize(70, 20)
   _ = player.press("q")
   expect player.session.has_quit()
-}
-
-test "unless q puts its own in its place" {
-  var player = Player.after_one_move()
-  before = player.press("")
-  _ = player.press("s")
-  _ = player.resize(70, 20)
-  _ = player.press("qn")
-  expect not player.session.has_quit()
-  expect player.resize(80, 24) == before and not player.game.sitting.is_shot
 }
 
 test "a screen of any size can be drawn" (columns: u8, rows: u8) {
@@ -260,16 +225,6 @@ test "the answer and the next family both wait for the shot" {
   expect player.press("a") == photo and player.game.perfect_shots == 0
 }
 
-test "q asks first if moves would be lost, in the studio, the prints or the help" {
-  var player = Player.new(3, 2)
-  _ = player.press(" {keys_to(player.place_of(1))} " + each("", "p", "?"))
-  expect player.press("q").contains("Close the studio?")
-  _ = player.press("n")
-  expect not player.session.has_quit()
-  _ = player.press("qy")
-  expect player.session.has_quit()
-}
-
 test "whatever is pressed, nobody is lost and a photograph stays as it is" (choices: List<u8>) {
   var player = Player.new(4, 1)
   _ = player.press("")
@@ -364,45 +319,6 @@ test "a small window agrees with the model, whatever was going on when it shrank
   ])
 }
 
-test "the model agrees after q quits from under the shutter's question" {
-  window = SmallWindow { columns: 20, rows: 6 }
-  expect_model_agrees(0, 1, [:press(:shoot), :shrink_and_press(window, [:quit]), :see_prints])
-}
-
-// The first key comes right behind the resize, before the screen has been drawn again.
-fn expect_no_harm(take game: App, columns: Int, rows: Int, keys: [Char]) {
-  var player = Player { game, session: ui.Session.new((80, 24)) }
-  var is_asking = has_whole_quit_question(player.press(""))
-  player.session.resize((columns, rows))
-  for key in keys {
-    screen = player.press("{key}")
-    if player.game.sitting.is_shot {
-      expect columns >= 80 and rows >= 24
-      return
-    }
-
-    expect player.session.has_quit() == (is_asking and key == 'y')
-    if player.session.has_quit() { return }
-    is_asking = player.game.question == :quit
-    if columns >= 20 and rows >= 6 { expect has_whole_quit_question(screen) == is_asking }
-  }
-}
-
-test "at any size, no move is lost unasked and no shot is taken unseen" {
-  set_time_limit(120s)
-  var player = Player.new(3, 1)
-  is_perfect = each(true, false)
-  _ = if is_perfect { player.solve() } else { player.press(" k ") }
-  _ = player.press(each("", "p", "?", " ", "q", if is_perfect { "\t" } else { "s" }))
-  expect player.game.has_work_to_lose()
-
-  for (columns, rows) in [(0, 0), (1, 1), (20, 6), (79, 24), (80, 23), (80, 24), (200, 60)] {
-    for first in "qsyn\x1b\r".chars {
-      for second in "qsy".chars { expect_no_harm(player.game, columns, rows, [first, second]) }
-    }
-  }
-}
-
 fn is_in_color(frame: Frame) -> Bool {
   frame.runs()
     .any(line => line.any(run => run.style.background is :rgb(red, _, blue) and blue > red))
@@ -420,8 +336,6 @@ test "the photograph is developed, but the studio and the perfect portraits are 
 fn suggests_swap(screen: Str, a: Str, b: Str) -> Bool {
   screen.contains("Hint: {a} and {b} swap.") or screen.contains("Hint: {b} and {a} swap.")
 }
-
-fn moves_remaining(screen: Str) -> Int? { screen.lines()[22].cut_text(" move").0.to_int() }
 
 // Which of its two moves the first family of seed 9 is being told to make.
 fn hinted(screen: Str) -> Str {
@@ -633,225 +547,4 @@ test "after the shot, i shows where the hints would have led, whether or not I h
   ])
 
   expect_model_agrees(1960, each(3, 6), steps)
-}
-
-test "r asks, and y brings back the first screen, with nothing to undo or to lose" {
-  var player = Player.new(9, 1)
-  first = player.frame_after("").runs()
-  question = player.press(swap_moussa_and_oumou + move_fanta_to_the_mat + "\tr")
-  expect asks_to_start_over(question)
-  expect plan_of(question) == ["Oumou · Adja", "· · ·", "Drissa Inna Moussa", "Assa · Fanta"]
-  expect player.frame_after("y").runs() == first and player.frame_after("u").runs() == first
-  _ = player.press("q")
-  expect player.session.has_quit()
-}
-
-test "n or Esc keeps my moves, and once they're undone r doesn't ask" {
-  var player = Player.new(9, 1)
-  first = player.press("")
-  swapped = player.press(swap_moussa_and_oumou)
-  expect swapped.contains("3 of 5 wishes granted")
-  expect player.press("rn") == swapped and player.press("r" + escape) == swapped
-  expect player.press("u").contains("[Moussa]") and player.is_as_arrived()
-  expect player.press("r") == first and first.contains("[Inna]")
-}
-
-test "r doesn't ask about a move that's only being tried" {
-  var player = Player.new(9, 1)
-  first = player.frame_after("").runs()
-  expect player.press("\t k").contains("«Inna»") and player.game.selected == 0
-  expect player.frame_after("r").runs() == first
-}
-
-test "r asks about moves that cancel out, since they haven't been undone" {
-  var player = Player.new(9, 1)
-  screen = player.press(swap_moussa_and_oumou.repeat(2) + "r")
-  expect player.is_as_arrived() and asks_to_start_over(screen)
-}
-
-test "n leaves a move being tried, and after y the portrait can still be perfect" {
-  var player = Player.new(9, 1)
-  first = player.press("")
-  trying = player.press(swap_moussa_and_oumou + lead_adja_to_the_mat)
-  expect trying.contains("«Adja»") and trying.contains("5 of 5 wishes granted")
-  expect player.press("rn") == trying
-  expect player.press("ry") == first and first.contains("1 of 5 wishes granted")
-  _ = player.press(swap_moussa_and_oumou + lead_adja_to_the_mat + " ")
-  expect player.press("s").contains("Perfect portraits so far: 1 of 1.")
-}
-
-test "it's the same family however often I start over, and earlier portraits still count" {
-  var player = Player.new(9, 1)
-  arrived = player.press(swap_moussa_and_oumou + lead_adja_to_the_mat + " sn")
-  expect arrived.contains("The Keïta family") and arrived.contains("Family 2, seed 9")
-  expect arrived.contains("1 of 7 wishes granted")
-
-  sitters = copy player.game.sitting.group.sitters
-  [a, b] = sitters.filter(it => it.person.name is "Mariam" | "Sali") else panic("they aren't here")
-  for _ in 0..3 {
-    expect asks_to_start_over(player.press("{keys_to(a.place)} {keys_to(b.place)} r"))
-    expect player.press("y") == arrived
-  }
-
-  expect player.press("sy").contains("Perfect portraits so far: 1 of 2.")
-}
-
-test "r does nothing on the help or the prints, during a question, or in a small window" {
-  var player = Player.new(9, 1)
-  _ = player.press(each(swap_moussa_and_oumou, "\t k") + each("?", "p", "s", "q", "r", ""))
-  if player.game.screen is :studio and player.game.question is none { _ = player.resize(60, 20) }
-  (screen, before) = (player.press(""), copy player.game)
-  expect player.press("r") == screen and player.game == before
-}
-
-test "Start over? takes no other key, and waits for the window to grow" {
-  var player = Player.new(9, 1)
-  first = player.press("")
-  question = player.press(swap_moussa_and_oumou + "r")
-  before = copy player.game
-  for key in "suqipa?hk\t\r ".chars {
-    expect player.press("{key}") == question and player.game == before
-  }
-
-  expect player.resize(60, 20).contains("Make the window at least 80 by 24")
-  _ = player.press(each("y", "n", escape))
-  expect player.resize(80, 24) == question and player.game == before
-  expect player.press("y") == first
-}
-
-test "r doesn't bring back the film, or change the photograph or the tally" {
-  var player = Player.new(9, 1)
-  _ = player.press(each("sy", "{swap_moussa_and_oumou}sy", "i is"))
-  (screen, before) = (player.press(each("", "a", "i") + "\tl"), copy player.game)
-  expect before.sitting.is_shot
-  for key in ["r", "y"] { expect player.press(key) == screen and player.game == before }
-}
-
-test "starting over doesn't make a hinted portrait pass for one that had no help" {
-  var player = Player.new(9, 1)
-  expect hints_shown(player.press(each("ir", "i ry"))) == "1 hint" and player.is_as_arrived()
-  _ = player.press(swap_moussa_and_oumou + lead_adja_to_the_mat + " ")
-  expect player.press("s").contains("Perfect portraits so far: 1 of 1, 1 with help.")
-}
-
-test "a hint counts again after starting over, but only if that took back a move" {
-  var player = Player.new(9, 1)
-  first = player.press("i")
-  expect player.press("ri") == first
-  again = player.press(" iryi")
-  expect hints_shown(again) == "3 hints" and moves_remaining(again) == 2
-}
-
-test "the help mentions r" {
-  lines = Player.new(9, 1).press("?").lines().map(line => "{line}")
-  expect lines.any(
-    line => line.starts_with("Esc, u, r ") and line.ends_with("start the family over")
-  )
-}
-
-test "the model agrees about starting over among hints, and hints then lead to a perfect portrait" {
-  set_time_limit(120s)
-  var steps: List<Step> = [
-    :press(:tab),
-    each(Step.press(:assistant), :take_hint, :move(0, Place { row: :step, column: 0 }), :solve),
-    :press(:assistant),
-    :press(:start_over),
-    :press(:no_or_next),
-    :press(:start_over_then_yes),
-  ]
-  steps.grow_by(12, :take_hint)
-  steps.extend([
-    :press(:shoot),
-    :press(:start_over_then_yes),
-    :press(:no_or_next),
-    :press(:start_over),
-  ])
-  expect_model_agrees(1960, each(1, 3), steps)
-}
-
-// Only u, and y to a question that's on the screen, may take a move back.
-test "whatever is pressed, in a window of any size, no move is thrown away unasked" (
-  presses: List<(Stroke, Bool)>,
-) {
-  set_time_limit(120s)
-  var player = Player.new(9, 1)
-  _ = player.press(swap_moussa_and_oumou)
-  for (stroke, is_small) in presses.first_items(40) {
-    var screen = if is_small { player.resize(60, 20) } else { player.resize(80, 24) }
-    for key in stroke.keys.chars {
-      (before, was_asked) = (copy player.game, screen.contains("Start over?"))
-      screen = player.press("{key}")
-      if player.session.has_quit() or player.game.number != before.number { return }
-      if was_asked and key == 'y' {
-        expect player.is_as_arrived()
-      } else if key != 'u' {
-        expect player.game.sitting.moves.first_items(before.sitting.moves.size)
-          == before.sitting.moves[..]
-      }
-    }
-  }
-}
-
-test "after a perfect portrait q asks, and the n that answers doesn't call the next family" {
-  var player = Player.new(9, 1)
-  photograph = player.press("i i s")
-  question = player.press("q")
-  expect question.lines()[21] == tally_warning and has_whole_quit_question(question, tally_warning)
-  expect player.press("n") == photograph and photograph.contains("The Diarra family")
-  expect photograph.contains("Perfect portraits so far: 1 of 1, 1 with help.")
-  expect player.press("n").contains("The Keïta family")
-  expect has_whole_quit_question(player.press("q"), tally_warning) and not player.session.has_quit()
-  _ = player.press("y")
-  expect player.session.has_quit()
-}
-
-test "after an imperfect one it asks too, and the question can be read and answered at 20 by 6" {
-  var player = Player.new(9, 1)
-  expect has_whole_quit_question(player.press("syaq"), tally_warning)
-  expect player.press(escape).contains("This is how the family had pictured it.")
-  _ = player.resize(20, 6)
-  expect has_whole_quit_question(player.press("q"), tally_warning) and not player.session.has_quit()
-  _ = player.press("y")
-  expect player.session.has_quit()
-}
-
-test "n or Esc keeps the portrait that I was looking at, and the wish or the move being tried" {
-  var player = Player.new(9, 1)
-  before = player.frame_after("sy" + each("", "a", "i", "\t\t", "a\t\t", "n k")).runs()
-  _ = player.press(each("", "p", "?"))
-  _ = if each(true, false) { player.resize(20, 6) } else { player.resize(80, 24) }
-  expect has_whole_quit_question(player.press("q"), tally_warning)
-  _ = player.press(each("n", escape))
-  player.session.resize((80, 24))
-  expect player.frame_after("").runs() == before and not player.session.has_quit()
-}
-
-test "q warns of moves while there are any, and a tally doesn't make r ask" {
-  var player = Player.new(9, 1)
-  expect has_whole_quit_question(player.press("syni q"), moves_warning)
-  expect has_whole_quit_question(player.press("nuq"), tally_warning)
-  expect not asks_to_start_over(player.press("nr")) and player.game.question is none
-}
-
-test "starting at a later family is no tally, so q quits at once" {
-  var player = Player.new(9, 3)
-  _ = player.press("q")
-  expect player.session.has_quit()
-}
-
-test "whatever is pressed, in a window of any size, the tally isn't thrown away unasked" (
-  presses: List<(Stroke, Bool)>,
-) {
-  set_time_limit(120s)
-  var player = Player.new(9, 1)
-  _ = player.press("sy")
-  for (stroke, is_small) in presses.first_items(40) {
-    var screen = if is_small { player.resize(20, 6) } else { player.resize(80, 24) }
-    for key in stroke.keys.chars {
-      was_asked = screen.contains("Close the studio?")
-      screen = player.press("{key}")
-      expect player.session.has_quit() == (was_asked and key == 'y')
-      if player.session.has_quit() { return }
-    }
-  }
 }
