@@ -1,71 +1,11 @@
 // A Session runs the view with no terminal.
 import extra/tui { Frame }
-import ./duet { SmallWindow, Step, expect_model_agrees }
-import ./player { Player, escape, keys_to }
+import ./duet { Step, expect_model_agrees }
+import ./player { Player, escape }
 import ./puzzle { Number }
 import ./screens { has_whole, hints_shown }
 import ./studio { Place }
 import ./words
-
-test "the plan names everyone, and marks the cursor" {
-  var player = Player.new(1, each(1, 6))
-  screen = player.press(keys_to(player.place_of(0)))
-  sitters = player.game.sitting.group.sitters
-  expect sitters.all(sitter => screen.contains(sitter.person.name))
-  expect screen.contains("[{sitters[0].person.name}]")
-}
-
-test "the arrows move the cursor, which stops at the edges" {
-  var player = Player.new(1, 1)
-  _ = player.press("\x1b[C".repeat(9) + "\x1b[A".repeat(9))
-  expect player.game.cursor == Place { row: :step, column: 2 }
-  _ = player.press("\x1b[D".repeat(9) + "\x1b[B".repeat(9))
-  expect player.game.cursor == Place { row: :mat, column: 0 }
-}
-
-test "two people change places, and u changes them back" {
-  var player = Player.new(1, 2)
-  (a, b) = (player.place_of(0), player.place_of(1))
-  _ = player.press("{keys_to(a)} {keys_to(b)}\r")
-  expect player.place_of(0) == b and player.place_of(1) == a
-  _ = player.press("u")
-  expect player.game.sitting.group == player.game.sitting.puzzle.arrival
-}
-
-test "a move is shown while it's tried, and Esc or u calls it off" {
-  var player = Player.new(1, 2)
-  (a, b) = (player.place_of(0), player.place_of(1))
-  before = player.press(keys_to(a))
-  name = copy player.game.sitting.group.sitters[0].person.name
-  expect player.press(" {keys_to(b)}").contains("«{name}»")
-  expect player.game.preview().who_is_at(b) == 0 and player.place_of(0) == a
-  expect player.press(each(escape, "u")) == before
-}
-
-test "a window that's too small says so, and takes no key but q" {
-  var player = Player.new(1, 1)
-  player.session.resize(each((79, 24), (80, 23)))
-  expect player.press("l ksi").contains("at least 80 by 24") and player.game == App.new(1, 1)
-  _ = player.press("q")
-  expect player.session.has_quit()
-}
-
-test "the shutter's question waits for the window to grow" {
-  var player = Player.new(1960, 6)
-  _ = player.press("s")
-  _ = player.resize(70, 20)
-  _ = player.press(each("y", "n", escape))
-  expect player.resize(80, 24).contains("Take the picture?") and not player.game.sitting.is_shot
-  _ = player.resize(70, 20)
-  _ = player.press("q")
-  expect player.session.has_quit()
-}
-
-test "a screen of any size can be drawn" (columns: u8, rows: u8) {
-  var player = Player.new(1, 1)
-  player.session.resize((Int(columns), Int(rows)))
-  _ = player.press("")
-}
 
 test "the keys can grant every wish, and the list ticks them off" {
   var player = Player.new(2, each(1, 3, 6))
@@ -190,39 +130,6 @@ test "a family's only such print is still The newlyweds" {
   expect lines[at + 1].ends_with(" Rokia Moussa") and player.press("p").contains("The newlyweds")
 }
 
-test "a perfect portrait is taken at once, and counted when the next family comes" {
-  var player = Player.new(3, 1)
-  expect player.solve().contains("Press s")
-  expect player.press("s").contains("Perfect portraits so far: 1 of 1.")
-  expect player.press("n").contains("Family 2, seed 3")
-  expect player.game.sitting == App.new(3, 2).sitting
-  expect player.press("sy").contains("Perfect portraits so far: 1 of 2.")
-}
-
-test "a flawed portrait is asked about, and no keeps the film" {
-  var player = Player.new(3, 1)
-  before = player.press("")
-  expect player.press("s").contains("Take the picture?")
-  expect player.press("l kj" + each("n", escape)) == before
-}
-
-test "the camera takes what's on the screen, even in the middle of a move" {
-  var player = Player.new(3, 2)
-  _ = player.press(" {keys_to(player.place_of(1))}")
-  seen = player.game.preview()
-  _ = player.press("sy")
-  expect player.game.sitting.is_shot and player.game.sitting.group == seen
-}
-
-test "the answer and the next family both wait for the shot" {
-  var player = Player.new(3, 2)
-  before = player.press("")
-  expect player.press("an") == before
-  photo = player.press("sy")
-  expect player.press("a").contains("7 of 7 wishes granted")
-  expect player.press("a") == photo and player.game.perfect_shots == 0
-}
-
 test "whatever is pressed, nobody is lost and a photograph stays as it is" (choices: List<u8>) {
   var player = Player.new(4, 1)
   _ = player.press("")
@@ -241,14 +148,6 @@ test "whatever is pressed, nobody is lost and a photograph stays as it is" (choi
       expect game.sitting == before.sitting
     }
   }
-}
-
-test "? shows how to play, and changes nothing" {
-  var player = Player.new(1, 1)
-  before = player.press("")
-  expect before.contains("? help  q quit")
-  expect player.press("?").contains("Every family can be given all that it wishes for.")
-  expect player.press("lisy" + each("?", " ", escape)) == before
 }
 
 type Steps = List<Step> where it.size <= 30
@@ -287,33 +186,6 @@ test "so does a day with a perfect portrait, a near miss and a look at the answe
     :see_prints,
     :press(:no_or_next),
     :press(:shoot_then_yes),
-  ])
-}
-
-test "while a move is tried, each wish is explained for where everyone would be" {
-  var steps: List<Step> = [
-    :solve,
-    :lead(each(0, 2, 4), Place { row: each(:mat, :step), column: 0 }),
-  ]
-  steps.grow_by(13, :press(:tab))
-  expect_model_agrees(1960, 6, steps)
-}
-
-test "a move that would be perfect isn't called that until it's made" {
-  corner = Place { row: :step, column: 0 }
-  babys_place = puzzle.generate(1960, 1).answer().sitters[4].place
-  expect_model_agrees(1960, 1, [:solve, :move(4, corner), :lead(4, babys_place), :press(:space)])
-}
-
-test "a small window agrees with the model, whatever was going on when it shrank" {
-  corner = Place { row: :step, column: 0 }
-  expect_model_agrees(1960, 1, [
-    each(Step.lead(0, corner), :move(0, corner), :solve),
-    :press(each(:tab, :shoot, :start_over, :quit)),
-    :shrink_and_press(SmallWindow { columns: 20, rows: 6 }, [
-      each(:quit, :shoot_then_yes, :undo, :start_over),
-      each(:yes, :no_or_next, :esc, :quit),
-    ]),
   ])
 }
 

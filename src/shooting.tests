@@ -1,0 +1,46 @@
+// s, and then the answer and the next family.
+import ./app { App }
+import ./player { Player, escape, keys_to }
+
+test "a perfect portrait is taken at once, and counted when the next family comes" {
+  var player = Player.new(3, 1)
+  expect player.solve().contains("Press s")
+  expect player.press("s").contains("Perfect portraits so far: 1 of 1.")
+  expect player.press("n").contains("Family 2, seed 3")
+  expect player.game.sitting == App.new(3, 2).sitting
+  expect player.press("sy").contains("Perfect portraits so far: 1 of 2.")
+}
+
+test "a flawed portrait is asked about, and no keeps the film" {
+  var player = Player.new(3, 1)
+  before = player.press("")
+  expect player.press("s").contains("Take the picture?")
+  expect player.press("l kj" + each("n", escape)) == before
+}
+
+test "the camera takes what's on the screen, even in the middle of a move" {
+  var player = Player.new(3, 2)
+  _ = player.press(" {keys_to(player.place_of(1))}")
+  seen = player.game.preview()
+  _ = player.press("sy")
+  expect player.game.sitting.is_shot and player.game.sitting.group == seen
+}
+
+test "shooting in the middle of a move takes the picture that's on the screen" {
+  var game = App.new(3, 2)
+  game.pick_or_place()
+  game.move_cursor(if game.cursor.column == 0 { 1 } else { -1 }, 0)
+  seen = game.preview()
+  expect seen != game.sitting.group
+  game.shoot()
+  expect game.sitting.group == seen and game.preview() == seen
+}
+
+test "the answer and the next family both wait for the shot" {
+  var player = Player.new(3, 2)
+  before = player.press("")
+  expect player.press("an") == before
+  photo = player.press("sy")
+  expect player.press("a").contains("7 of 7 wishes granted")
+  expect player.press("a") == photo and player.game.perfect_shots == 0
+}
