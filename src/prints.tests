@@ -1,6 +1,8 @@
 import ./faces { crowd, face_area, skin_seen }
 import ./fixtures { Entry, arrange }
-import ./puzzle
+import ./page
+import ./player { Player }
+import ./puzzle { Number }
 import ./studio { Width }
 
 fn sheets_of(group: Arrangement, wanted: [Wish]) -> List<Text> {
@@ -142,4 +144,47 @@ test "a print that's refused for the baby's face has some of that face in it" {
     :true_color,
   )[0].text()
   expect card.contains("✗ B is in it") and card.contains(letter_of(1))
+}
+
+test "p leafs through every print, and then goes back to the studio" {
+  var player = Player.new(each(0..4), 6)
+  studio_screen = player.press("")
+  var seen = ""
+  for _ in page.print_sheets(player.game, :true_color) { seen.add(player.press("p")) }
+
+  expect player.press("p") == studio_screen
+  for wish in player.game.sitting.puzzle.wishes {
+    if wish is :print(order) { expect seen.contains(order.title) }
+  }
+}
+
+// The list of wishes has just these titles, and the sheets of prints have them in the same order.
+fn expect_titles(seed: Int, number: Number, titles: [Str]) {
+  var player = Player.new(seed, number)
+  listed = player.press("").lines().filter_map(line => line.cut_text("Print: ").1)
+  expect listed == titles
+
+  var sheets = ""
+  for _ in page.print_sheets(player.game, :true_color) { sheets.add(player.press("p")) }
+
+  expect titles.all(title => sheets.count(title) == 1)
+  expect titles.map(title => sheets.cut_text(title).0.size).is_sorted()
+}
+
+test "several newlyweds' prints are titled by name, in the list and on the sheets" {
+  expect_titles(1, 6, [
+    "The couple and baby",
+    "Fanta and Karim",
+    "Salif and Bintou",
+    "Father and son",
+  ])
+  expect_titles(14, 5, ["Father and sons", "Madou and Mariam", "Moussa and Sali"])
+}
+
+test "a family's only print of a childless couple is titled The newlyweds" {
+  var player = Player.new(6, 3)
+  lines = player.press("").lines()
+  at = lines.find_where(line => line.ends_with("Print: The newlyweds"))
+    else panic("it's not listed")
+  expect lines[at + 1].ends_with(" Rokia Moussa") and player.press("p").contains("The newlyweds")
 }
