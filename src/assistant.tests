@@ -1,6 +1,4 @@
-import ./fixtures { after_moves, as_planned, fewest_up_to_two, is_perfect, muddled }
-
-type EarlyNumber = Int where 1 <= it <= 6
+import ./fixtures { EarlyNumber, after_moves, as_planned, fewest_up_to_two, is_perfect, muddled }
 
 // Asks afresh after each move, as a player does.
 fn expect_hints_lead_there(family: Puzzle, take group: Arrangement, take advice: Advice) {

@@ -1,9 +1,12 @@
-// Short ways for tests to build an arrangement.
+// Short ways for tests to choose a family and build an arrangement.
 import random
 import ./people { Headwear, Height, Person }
 import ./puzzle { Puzzle }
 import ./search
 import ./studio { Arrangement, Column, Place, Row }
+
+// A family of each size, and the first one after they stop growing.
+pub type EarlyNumber = Int where 1 <= it <= 7
 
 pub type Entry = (Row, Column, Height, Headwear)
 

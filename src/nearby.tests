@@ -1,6 +1,5 @@
-import ./fixtures { as_planned, fewest_up_to_two, is_perfect, muddled }
+import ./fixtures { EarlyNumber, as_planned, fewest_up_to_two, is_perfect, muddled }
 
-type EarlyNumber = Int where 1 <= it <= 6
 type FewMoves = Int where 0 <= it <= 4
 
 fn expect_none_missed(family: Puzzle, start: Arrangement) {

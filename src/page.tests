@@ -1,5 +1,6 @@
 // The colors of the page, as terminals with fewer of them show it.
 import ./faces { group_of }
+import ./fixtures { EarlyNumber }
 import ./people { Person }
 import ./puzzle { Number }
 import ./studio { Place, Sitter }
@@ -59,7 +60,6 @@ test "in 16 colors, the photograph has Sekou's hair apart from Lassi's robe, and
   }
 }
 
-type EarlyNumber = Int where 1 <= it <= 6
 type FewPlaces = List<Place> where it.size <= 20
 
 // Presses Space at each of these places.

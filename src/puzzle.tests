@@ -1,9 +1,7 @@
 import codec
 import sha256
-import ./fixtures { arrange }
+import ./fixtures { EarlyNumber, arrange }
 import ./people { Person }
-
-type EarlyNumber = Int where 1 <= it <= 7
 
 fn expect_sound(puzzle: Puzzle, level: Difficulty) {
   expect wishes.count_granted(puzzle.wishes, puzzle.solution) == puzzle.wishes.size

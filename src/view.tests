@@ -1,6 +1,7 @@
 // Whole games, of any keys. Each feature's own tests are in a file that's named for it.
 import extra/tui { Frame }
 import ./duet { Step, expect_model_agrees }
+import ./fixtures { EarlyNumber }
 import ./player { Player }
 import ./studio { Place }
 
@@ -25,7 +26,6 @@ test "whatever is pressed, nobody is lost and a photograph stays as it is" (choi
 }
 
 type Steps = List<Step> where it.size <= 30
-type EarlyNumber = Int where 1 <= it <= 6
 
 test "whatever is played, the screen agrees with a plain model" (
   seed: u8,
