@@ -42,7 +42,7 @@ test "once there's a tally, y to q's question is a success, and Ctrl-C doesn't w
   expect main() == code and last_screen().text().contains("Today's portraits won't be kept.")
 }
 
-test "nor does SIGTERM" {
+test "SIGTERM doesn't wait for an answer to q's question" {
   run_as_written()
   Stdin.after(1s, "syq")
   Signals.after(2s, :term)
@@ -57,7 +57,7 @@ test "the terminal is put back after SIGTERM" {
   expect Terminal.mode is :normal and Signals.exit_signal == :term
 }
 
-test "it says so if there's no terminal" {
+test "without a terminal, the game says so and exits with 1" {
   Terminal.attached = false
   expect main() == 1 and Log.lines.any(line => line.contains("can't use the terminal"))
 }

@@ -18,7 +18,7 @@ test "one move or two are found whenever trying them all finds some" (
   expect_none_missed(family, muddled(family, family.answer(), moves, seed))
 }
 
-test "so they are in many muddles of small families" {
+test "one move or two are never missed in many muddles of small families" {
   set_time_limit(120s)
   family = puzzle.generate(each(0..10), each(1, 2))
   for seed in 0..20 {

@@ -38,7 +38,7 @@ test "in 16 colors, Modibo's cap, the mat and the clothes don't have skin's colo
   }
 }
 
-test "nor on the sheet of prints" {
+test "in 16 colors, Modibo's cap and the clothes don't have skin's color on the sheet of prints" {
   var game = after_shot(21, 1)
   game.screen = :prints(0)
   screen = screen_of(game, :ansi16)
@@ -198,7 +198,7 @@ test "in 16 colors, skin, hair, cloth and the backdrop can be told apart in ever
   }
 }
 
-test "so they can for a family of 18, which wears every cloth" {
+test "in 16 colors, every view of a family of 18, which wears every cloth, can be read" {
   set_time_limit(120s)
   for stage in stages_of(App.new(each(3, 1960), 6)) {
     for view in views_of(stage) { expect_readable_in_16_colors(view) }
@@ -271,7 +271,7 @@ test "in 256 colors, every view of a photograph is gray, with clear eyes and mou
   for view in views_of(game) { expect_black_and_white_in_256_colors(view) }
 }
 
-test "so is every view of the Keïta family's" {
+test "in 256 colors, every view of the Keïta family's photograph is gray" {
   for view in views_of(after_shot(1960, 6)) { expect_black_and_white_in_256_colors(view) }
 }
 

@@ -133,7 +133,7 @@ test "of any two people in line, a face is drawn exactly when the rules say that
   }
 }
 
-test "the same goes for a crowd, in a studio of any width" (
+test "in a crowd of any width, a face is drawn exactly when the rules say that it shows" (
   entries: List<Entry>,
   width: Width,
   outfit: u8,
@@ -141,7 +141,7 @@ test "the same goes for a crowd, in a studio of any width" (
   expect_honest(crowd(entries, width, outfit), width)
 }
 
-test "and for families in their own clothes" {
+test "in a family's own clothes, a face is drawn exactly when the rules say that it shows" {
   made = puzzle.generate(each(0..10), each(1..=6))
   expect_honest(made.arrival, made.width)
   expect_honest(made.answer(), made.width)
@@ -165,7 +165,7 @@ test "a print that counts shows just the faces that were ordered" (
   if crop.flaw(group, faces) is none { expect count_faces(print) == faces.size }
 }
 
-test "so does each print of a family's own arrangement" {
+test "each print of a family's own arrangement shows just the faces that were ordered" {
   made = puzzle.generate(each(0..10), 6)
   for wish in made.wishes {
     :print(order) = wish else continue
@@ -204,7 +204,7 @@ test "a hidden stranger's forehead doesn't show in a print that counts" {
   expect skin_seen(group, 2, 2, area_of(crop.around(group, [0, 1]))).is_empty()
 }
 
-test "nor does it where the terminal has no colors" {
+test "without colors, a hidden stranger's forehead doesn't show in a print that counts" {
   group =
     arrange([(:bench, 0, :tall, :bare), (:floor, 1, :tall, :bare), (:floor, 0, :short, :bare)])
   print = draw(group, 2, []).cut(area_of(crop.around(group, [0, 1])))

@@ -118,7 +118,7 @@ test "a print is judged as it looks, and one that counts has whole faces and no 
   }
 }
 
-test "the same goes for the prints that each family orders" {
+test "each print that a family orders is judged as it looks" {
   made = puzzle.generate(each(0..5), each(1..=6))
   (answer, arrival) = (lettered(made.answer(), made.width), lettered(made.arrival, made.width))
   for wish in made.wishes {

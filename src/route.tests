@@ -49,7 +49,7 @@ test "in a large family, each move takes someone to where they end up" (shuffle:
   expect group == end
 }
 
-test "the distances to a family's own answer" {
+test "known arrangements are 6, 15 and 17 moves from their family's own answer" {
   (small, large) = (puzzle.generate(9, 1), puzzle.generate(1960, 6))
   expect distance(small.arrival, small.answer()) == 6
   expect distance(large.arrival, large.answer()) == 15

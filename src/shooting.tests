@@ -11,7 +11,7 @@ test "a perfect portrait is taken at once, and counted when the next family come
   expect player.press("sy").contains("Perfect portraits so far: 1 of 2.")
 }
 
-test "a flawed portrait is asked about, and no keeps the film" {
+test "a flawed portrait is asked about, and n or Esc keeps the film" {
   var player = Player.new(3, 1)
   before = player.press("")
   expect player.press("s").contains("Take the picture?")

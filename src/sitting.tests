@@ -19,7 +19,9 @@ test "undoing every move brings back the way they arrived" (moves: List<(Place, 
   expect sitting.group == sitting.puzzle.arrival
 }
 
-test "so does starting over, which leaves nothing to undo" (moves: List<(Place, Place)>) {
+test "starting over brings back the way they arrived, and leaves nothing to undo" (
+  moves: List<(Place, Place)>,
+) {
   var sitting = large_sitting()
   for (a, b) in moves { sitting.swap(a, b) }
 
