@@ -2,7 +2,7 @@
 import sockets { FakeSignals }
 import system { FakeEnv, FakeLog, FakeStdin, FakeStdout }
 import unix { FakeTerminal }
-import extra/tui { Frame }
+import ./screens { cells_after, emulate }
 
 with Env = FakeEnv.new(),
   Log = FakeLog.new(),
@@ -10,6 +10,9 @@ with Env = FakeEnv.new(),
   Stdin = FakeStdin { input: [], stays_open: true },
   Stdout, Console = FakeStdout.new(),
   Terminal = FakeTerminal.new()
+
+// Returns all that the game wrote before it put the shell's screen back.
+fn game_output() -> List<u8> { copy Stdout.out.cut_bytes("\x1b[?1049l").0 }
 
 test "q quits, and the terminal is put back" {
   // If the q were lost, the program would rightly keep running.
@@ -39,7 +42,8 @@ test "once there's a tally, y to q's question is a success, and Ctrl-C doesn't w
   Env.arguments = ["--seed", "9"]
   Stdin.after(1s, "syni qnuqnrq")
   Stdin.after(2s, key)
-  expect main() == code and last_screen().text().contains("Today's portraits won't be kept.")
+  expect main() == code
+    and emulate(game_output()).text().contains("Today's portraits won't be kept.")
 }
 
 test "SIGTERM doesn't wait for an answer to q's question" {
@@ -47,7 +51,8 @@ test "SIGTERM doesn't wait for an answer to q's question" {
   Stdin.after(1s, "syq")
   Signals.after(2s, :term)
   _ = main()
-  expect Signals.exit_signal == :term and last_screen().text().contains("Close the studio?")
+  expect Signals.exit_signal == :term
+    and emulate(game_output()).text().contains("Close the studio?")
 }
 
 test "the terminal is put back after SIGTERM" {
@@ -74,17 +79,6 @@ test "there's no family 0" {
   expect main() == 2 and Log.lines.any(line => line.contains("has to be 1 or more"))
 }
 
-// Returns the screen as a terminal had it just before the game put the shell's back.
-fn last_screen() -> Frame {
-  var pane = tui.Pane.new(80, 24, 0)
-  _ = pane.push(Stdout.out.cut_bytes("\x1b[?1049l").0)
-  pane.frame(0)
-}
-
-fn style_at(screen: Frame, column: Int, row: Int) -> tui.Style {
-  screen.runs()[row].flat_map(run => List.filled(run.text.char_count(), run.style))[column]
-}
-
 test "in 16 colors, Sekou stands out from the backdrop, and Sali and Coura from the bench" {
   run_as_written()
   Env.arguments = ["--seed", "1960", "--family", "6"]
@@ -92,10 +86,10 @@ test "in 16 colors, Sekou stands out from the backdrop, and Sali and Coura from 
   Stdin.after(1s, "q")
   expect main() == 0 and not Stdout.out.contains("38;2;") and not Stdout.out.contains("38;5;")
 
-  screen = last_screen()
-  (backdrop, bench) = (style_at(screen, 9, 0).background, style_at(screen, 6, 13).color)
-  (cap, robe) = (style_at(screen, 9, 3).background, style_at(screen, 9, 8).background)
-  (sali, coura) = (style_at(screen, 9, 13).background, style_at(screen, 16, 14).background)
+  screen = cells_after(game_output())
+  (backdrop, bench) = (screen[0][9].paper, screen[13][6].ink)
+  (cap, robe) = (screen[3][9].paper, screen[8][9].paper)
+  (sali, coura) = (screen[13][9].paper, screen[14][16].paper)
   expect cap != backdrop and robe != backdrop
   expect sali != bench and coura != bench
 }

@@ -2,24 +2,12 @@
 import ./faces { group_of }
 import ./fixtures { EarlyNumber }
 import ./people { Person }
+import ./player { Player }
 import ./puzzle { Number }
+import ./screens { Cells, cells_of }
 import ./studio { Place, Sitter }
 
-data Cell { glyph: Char, ink: tui.Color, paper: tui.Color }
-
-// Sends the frame to an emulator, and returns each row of what that then shows.
-fn cells_of(frame: Frame, palette: ColorSupport) -> List<List<Cell>> {
-  var pane = tui.Pane.new(columns, rows, 0)
-  _ = pane.push(frame.runs().map(line => tui.format_runs(line, palette)).join("\r\n"))
-  pane.frame(0).runs().map(line => line.flat_map(run => {
-    run.text.char_list()
-      .map(glyph => Cell { glyph, ink: run.style.color, paper: run.style.background })
-  }))
-}
-
-fn screen_of(game: App, palette: ColorSupport) -> List<List<Cell>> {
-  cells_of(draw(game, palette), palette)
-}
+fn screen_of(game: App, palette: ColorSupport) -> Cells { cells_of(draw(game, palette), palette) }
 
 // The family has had its picture taken just as it arrived.
 fn after_shot(seed: Int, number: Number) -> App {
@@ -104,7 +92,7 @@ fn views_of(game: App) -> List<App> {
 
 // Draws these people where the screen has the family, in 24-bit color, undeveloped and unmarked.
 // The cells that aren't part of a picture have no such color.
-fn plain_drawing(game: App, group: Arrangement) -> List<List<Cell>> {
+fn plain_drawing(game: App, group: Arrangement) -> Cells {
   var frame = Frame.new((columns, rows))
   (width, wanted) = (game.sitting.puzzle.width, game.sitting.puzzle.wishes)
   whole = portrait.draw(group, width, wanted)
@@ -117,7 +105,7 @@ fn plain_drawing(game: App, group: Arrangement) -> List<List<Cell>> {
   cells_of(frame, :true_color)
 }
 
-fn drawn_otherwise(game: App, change: fn(Person) -> Person) -> List<List<Cell>> {
+fn drawn_otherwise(game: App, change: fn(Person) -> Person) -> Cells {
   sitters = game.preview().sitters.map(sitter => Sitter { ..sitter, person: change(sitter.person) })
   plain_drawing(game, group_of(sitters))
 }
@@ -126,7 +114,7 @@ type Material = skin | hair | cloth | backdrop | other
 
 // Returns what each cell's ink and paper depict, if it's part of a picture. Skin is whatever
 // changes with people's complexions, hair with their age and cloth with their outfits.
-fn materials_of(game: App, screen: [List<Cell>]) -> Map<(Int, Int), (Material, Material)> {
+fn materials_of(game: App, screen: Cells) -> Map<(Int, Int), (Material, Material)> {
   plain = plain_drawing(game, game.preview())
   variants = [
     (Material.skin, drawn_otherwise(game, it => Person { ..it, complexion: it.complexion + 1 })),
@@ -282,4 +270,18 @@ test "the studio and the perfect portraits are given the same colors at 256 as i
       expect draw(view, :ansi256).runs() == draw(view, :true_color).runs()
     }
   }
+}
+
+fn is_in_color(frame: Frame) -> Bool {
+  cells_of(frame, :true_color)
+    .any(line => line.any(cell => cell.paper is :rgb(red, _, blue) and blue > red))
+}
+
+test "the photograph is developed, but the studio and the perfect portraits are in color" {
+  var player = Player.new(3, 1)
+  expect is_in_color(player.frame_after(""))
+  expect not is_in_color(player.frame_after("sy"))
+  expect is_in_color(player.frame_after("a"))
+  expect is_in_color(player.frame_after("i"))
+  expect not is_in_color(player.frame_after("i"))
 }

@@ -46,7 +46,7 @@ fn lettered(group: Arrangement, width: Width) -> Picture {
 }
 
 // Returns the column and row of each cell on a lettered card that has some of this person's face.
-fn cells_of(card: Str, who: Size) -> List<(Int, Int)> {
+fn face_cells(card: Str, who: Size) -> List<(Int, Int)> {
   letter = letter_of(who).char_list()[0]
   var cells = List<(Int, Int)>()
   for row, line in card.lines() {
@@ -60,16 +60,16 @@ fn cells_of(card: Str, who: Size) -> List<(Int, Int)> {
 
 // Returns each caption that a player could give a lettered card by looking at it.
 fn fair_captions(card: Str, group: Arrangement, faces: [Size]) -> List<Text> {
-  missing = faces.filter(who => cells_of(card, who).is_empty())
+  missing = faces.filter(who => face_cells(card, who).is_empty())
   if not missing.is_empty() {
     return missing.map(who => "✗ {words.name(group, who)} is hidden")
   }
 
   // A face is in the smallest rectangle around the ordered ones if they reach it from every side.
-  ordered = faces.flat_map(who => cells_of(card, who))
+  ordered = faces.flat_map(who => face_cells(card, who))
   var captions = List<Text>()
   for who in 0..group.sitters.size {
-    is_inside = cells_of(card, who).any(((column, row)) => {
+    is_inside = face_cells(card, who).any(((column, row)) => {
       ordered.any(cell => cell.0 <= column)
         and ordered.any(cell => cell.0 >= column)
         and ordered.any(cell => cell.1 <= row)

@@ -1,4 +1,6 @@
 // Reads what a screen shows.
+import colors { ColorSupport }
+import extra/tui { Frame }
 
 // Returns the text in these columns of one line of the screen.
 pub fn text_at(screen: Str, line: Int, left: Int, count: Int) -> Text {
@@ -41,4 +43,29 @@ pub const tally_warning = "Today's portraits won't be kept."
 pub fn has_whole_quit_question(screen: Str, warning: Str = moves_warning) -> Bool {
   text = screen.replace("\n", " ").words().list().join(" ")
   text.contains("{warning} Close the studio?") and text.contains("y yes n no")
+}
+
+// Returns the screen of a terminal of 80 by 24 that has been sent this output.
+pub fn emulate(output: [u8]) -> Frame {
+  var pane = tui.Pane.new(80, 24, 0)
+  _ = pane.push(output)
+  pane.frame(0)
+}
+
+pub data Cell { glyph: Char, ink: tui.Color, paper: tui.Color }
+
+// Each row of a screen.
+pub type Cells = List<List<Cell>>
+
+// Tests read colors from an emulator, so that they get what a player would.
+pub fn cells_after(output: [u8]) -> Cells {
+  emulate(output).runs().map(line => line.flat_map(run => {
+    run.text.char_list()
+      .map(glyph => Cell { glyph, ink: run.style.color, paper: run.style.background })
+  }))
+}
+
+// Returns the frame as this kind of terminal shows it.
+pub fn cells_of(frame: Frame, palette: ColorSupport) -> Cells {
+  cells_after(frame.runs().map(line => tui.format_runs(line, palette)).join("\r\n"))
 }

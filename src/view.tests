@@ -1,5 +1,4 @@
 // Whole games, of any keys. Each feature's own tests are in a file that's named for it.
-import extra/tui { Frame }
 import ./duet { Step, expect_model_agrees }
 import ./fixtures { EarlyNumber }
 import ./player { Player }
@@ -61,18 +60,4 @@ test "the model agrees with a day that has a perfect portrait, a near miss and a
     :press(:no_or_next),
     :press(:shoot_then_yes),
   ])
-}
-
-fn is_in_color(frame: Frame) -> Bool {
-  frame.runs()
-    .any(line => line.any(run => run.style.background is :rgb(red, _, blue) and blue > red))
-}
-
-test "the photograph is developed, but the studio and the perfect portraits are in color" {
-  var player = Player.new(3, 1)
-  expect is_in_color(player.frame_after(""))
-  expect not is_in_color(player.frame_after("sy"))
-  expect is_in_color(player.frame_after("a"))
-  expect is_in_color(player.frame_after("i"))
-  expect not is_in_color(player.frame_after("i"))
 }
