@@ -1,7 +1,7 @@
 // The colors of the page, as terminals with fewer of them show it.
-import ./faces { group_of }
+import ./faces { alone, group_of }
 import ./fixtures { EarlyNumber }
-import ./people { Person }
+import ./people { Headwear, Person }
 import ./player { Player }
 import ./puzzle { Number }
 import ./screens { Cells, cells_of }
@@ -105,37 +105,45 @@ fn plain_drawing(game: App, group: Arrangement) -> Cells {
   cells_of(frame, :true_color)
 }
 
-fn drawn_otherwise(game: App, change: fn(Person) -> Person) -> Cells {
-  sitters = game.preview().sitters.map(sitter => Sitter { ..sitter, person: change(sitter.person) })
-  plain_drawing(game, group_of(sitters))
+fn cells_of_portrait(group: Arrangement, palette: ColorSupport) -> Cells {
+  canvas = portrait.draw(group, 1, [])
+  var frame = Frame.new((canvas.columns, canvas.rows()))
+  canvas.put_on(edit frame, 0, 0, palette)
+  cells_of(frame, palette)
 }
 
-type Material = skin | hair | cloth | backdrop | other
+fn changed(group: Arrangement, change: fn(Person) -> Person) -> Arrangement {
+  group_of(group.sitters.map(sitter => Sitter { ..sitter, person: change(sitter.person) }))
+}
 
-// Returns what each cell's ink and paper depict, if it's part of a picture. Skin is whatever
-// changes with people's complexions, hair with their age and cloth with their outfits.
-fn materials_of(game: App, screen: Cells) -> Map<(Int, Int), (Material, Material)> {
-  plain = plain_drawing(game, game.preview())
+type Material = skin | hair | cloth | backdrop | floor | other
+
+// What the ink and the paper depict, at each column and row that's part of a picture.
+type Materials = Map<(Int, Int), (Material, Material)>
+
+// Skin is whatever changes with people's complexions, hair with their age and cloth with their
+// outfits. `drawing` has to put them where the screen has them, in 24-bit color.
+fn materials_of(screen: Cells, group: Arrangement, drawing: fn(Arrangement) -> Cells) -> Materials {
   variants = [
-    (Material.skin, drawn_otherwise(game, it => Person { ..it, complexion: it.complexion + 1 })),
-    (Material.hair, drawn_otherwise(game, it => Person { ..it, is_gray: not it.is_gray })),
+    (Material.skin, drawing(changed(group, it => Person { ..it, complexion: it.complexion + 1 }))),
+    (Material.hair, drawing(changed(group, it => Person { ..it, is_gray: not it.is_gray }))),
     // Every third outfit has a headwrap of the same shape.
-    (Material.cloth, drawn_otherwise(game, it => Person { ..it, outfit: it.outfit + 3 })),
+    (Material.cloth, drawing(changed(group, it => Person { ..it, outfit: it.outfit + 3 }))),
   ]
 
-  var empty = Frame.new((columns, rows))
-  portrait.draw(group_of([]), 1, []).put_on(edit empty, 0, 0, :true_color)
-  stripes = cells_of(empty, :true_color)[0].map(cell => cell.paper)
+  empty = cells_of_portrait(group_of([]), :true_color)
+  (stripes, tiles) = (empty[0][..9].map(cell => cell.paper), empty[15][..9].map(cell => cell.paper))
 
-  var found = Map<(Int, Int), (Material, Material)>()
-  for row, line in plain {
+  var found = Materials()
+  for row, line in drawing(group) {
     for column, cell in line {
       if cell.ink is not :rgb(_, _, _) { continue }
       var ink = Material.other, paper = Material.other
-      if cell.paper is not :usual and stripes.has(cell.paper) { paper = :backdrop }
-      for (material, drawing) in variants {
-        if drawing[row][column].ink != cell.ink { ink = material }
-        if drawing[row][column].paper != cell.paper { paper = material }
+      if stripes.has(cell.paper) { paper = :backdrop }
+      if tiles.has(cell.paper) { paper = :floor }
+      for (material, variant) in variants {
+        if variant[row][column].ink != cell.ink { ink = material }
+        if variant[row][column].paper != cell.paper { paper = material }
       }
 
       // A mark or a pointer takes the place of whatever was in its cell.
@@ -147,13 +155,39 @@ fn materials_of(game: App, screen: Cells) -> Map<(Int, Int), (Material, Material
   found
 }
 
+fn materials_in_view(screen: Cells, game: App) -> Materials {
+  materials_of(screen, game.preview(), group => plain_drawing(game, group))
+}
+
+// What each of a terminal's colors is used to depict.
+type ColorUses { by_color: Map<Text, Set<Material>> = Map() }
+
+fn ColorUses.add(edit self, screen: Cells, materials: Materials) {
+  for (column, row), (ink, paper) in materials {
+    @by_color.get_or_insert("{screen[row][column].ink}", Set()).add(ink)
+    @by_color.get_or_insert("{screen[row][column].paper}", Set()).add(paper)
+  }
+}
+
+fn ColorUses.has(self, material: Material) -> Bool {
+  @by_color.any((_, materials) => materials.has(material))
+}
+
+fn ColorUses.expect_told_apart(self) {
+  for _, materials in @by_color {
+    if materials.has(:skin) { expect materials.keys() == [:skin] }
+
+    // Anyone may be put in front of anyone, so no two of these can share a color.
+    expect [Material.hair, :cloth, :backdrop].count(it => materials.has(it)) <= 1
+    expect not (materials.has(:cloth) and materials.has(:floor))
+  }
+}
+
 fn expect_readable_in_16_colors(game: App) {
   screen = screen_of(game, :ansi16)
-  var uses = Map<Text, Set<Material>>()
-  for (column, row), (ink, paper) in materials_of(game, screen) {
+  materials = materials_in_view(screen, game)
+  for (column, row), (ink, paper) in materials {
     cell = screen[row][column]
-    uses.get_or_insert("{cell.ink}", Set()).add(ink)
-    uses.get_or_insert("{cell.paper}", Set()).add(paper)
 
     // Hair stands out from the furniture too, and so do eyes and pointers from what they're on.
     if ink is :hair and paper is not :hair or cell.glyph is '•' | '►' | '◄' {
@@ -166,13 +200,10 @@ fn expect_readable_in_16_colors(game: App) {
     }
   }
 
-  expect uses.any((_, materials) => materials.has(:skin)) or game.screen is :prints(_)
-  for _, materials in uses {
-    if materials.has(:skin) { expect materials.keys() == [:skin] }
-
-    // Anyone may be put in front of anyone, so no two of these can share a color.
-    expect [Material.hair, :cloth, :backdrop].count(it => materials.has(it)) <= 1
-  }
+  var colors_used = ColorUses {}
+  colors_used.add(screen, materials)
+  expect colors_used.has(:skin) or game.screen is :prints(_)
+  colors_used.expect_told_apart()
 }
 
 test "in 16 colors, skin, hair, cloth and the backdrop can be told apart in every view" (
@@ -193,6 +224,28 @@ test "in 16 colors, every view of a family of 18, which wears every cloth, can b
   }
 }
 
+test "in 16 colors, skin, hair, cloth and the backdrop can be told apart in every outfit" {
+  set_time_limit(120s)
+  var colors_used = ColorUses {}
+
+  // That's more outfits and complexions than there are.
+  for look in 0..24 {
+    for headwear in Headwear.all {
+      person = Person { name: "A", height: :tall, headwear, outfit: look, complexion: look }
+      group = alone(Sitter { person, place: Place { row: :bench, column: 0 } })
+      screen = cells_of_portrait(group, :ansi16)
+      materials = materials_of(screen, group, it => cells_of_portrait(it, :true_color))
+      expect [Material.skin, :cloth, :backdrop, :floor].all(material => {
+        materials.any((_, depicted) => depicted.1 == material)
+      })
+
+      colors_used.add(screen, materials)
+    }
+  }
+
+  colors_used.expect_told_apart()
+}
+
 test "in 16 colors, Sekou's hair stays while The in-laws is selected, and the crop is marked" {
   var game = if each(false, true) { after_shot(3, 6) } else { App.new(3, 6) }
   game.select_next(2)
@@ -204,6 +257,19 @@ test "in 16 colors, Sekou's hair stays while The in-laws is selected, and the cr
   for (column, row, glyph) in [(34, 4, '┏'), (47, 4, '┓'), (34, 13, '┗'), (47, 13, '┛')] {
     corner = screen[row][column]
     expect corner.glyph == glyph and corner.ink != corner.paper
+  }
+}
+
+test "in 16 colors, nothing is dimmed outside a crop" {
+  var game = if each(false, true) { after_shot(1960, 6) } else { App.new(1960, 6) }
+  before = screen_of(game, :ansi16)
+  game.select_next(2)
+  expect game.selected_wish() is some(:print(_))
+  for row, line in screen_of(game, :ansi16)[..17] {
+    for column in 5..49 {
+      if line[column].glyph is '┏' | '┓' | '┃' | '┗' | '┛' | '►' | '◄' { continue }
+      expect line[column] == before[row][column]
+    }
   }
 }
 
@@ -233,7 +299,7 @@ test "in 256 colors, the Keïta family's photograph is gray, with 11 clear faces
 
 fn expect_black_and_white_in_256_colors(game: App) {
   screen = screen_of(game, :ansi256)
-  for (column, row), (_, paper) in materials_of(game, screen) {
+  for (column, row), (_, paper) in materials_in_view(screen, game) {
     cell = screen[row][column]
     ink = gray_level(cell.ink) else panic("{cell.ink} isn't gray")
 

@@ -1,8 +1,6 @@
-import colors { ColorSupport }
-import extra/tui { Frame, Run, Style }
 import ./faces { alone, crowd, face_area, group_of, skin_seen, text_of }
 import ./fixtures { Entry, arrange }
-import ./people { Headwear, Height, Person }
+import ./people { Headwear, Height }
 import ./puzzle
 import ./search
 
@@ -223,69 +221,4 @@ test "two hidden children, one behind the other, are two round heads and not a s
   brow = brow_of(child, 6)
   expect is_dome(text_of(draw(group, 6, []).cut(brow)).trim())
   for who in 0..group.sitters.size { expect skin_seen(group, 6, who, brow).is_empty() }
-}
-
-// Returns the ink and the paper of each cell, as the codes that such a terminal is sent for them.
-fn shades_of(canvas: Picture, palette: ColorSupport) -> List<Text> {
-  var frame = Frame.new((canvas.columns, canvas.rows()))
-  canvas.put_on(edit frame, 0, 0, palette)
-
-  var shades = List<Text>()
-  for run in frame.runs().flat_map(line => line) {
-    codes = [run.style.color, run.style.background].map(shade => {
-      tui.format_runs([Run { text: "x", style: Style { color: shade } }], palette)
-    })
-
-    for _ in run.text.chars { shades.extend(codes) }
-  }
-
-  shades
-}
-
-// The same, followed by how they look outside the crop of a selected print.
-fn lit_and_dimmed(canvas: Picture, palette: ColorSupport) -> List<Text> {
-  var dimmed = copy canvas
-  dimmed.darken_outside(Area { left: 0, right: 0, top: 0, bottom: 0 })
-  shades_of(canvas, palette) + shades_of(dimmed, palette)
-}
-
-// Returns which of the 16 colors the first picture has where the second, in full color, differs.
-fn colors_that_change(canvas: Picture, other: Picture) -> Set<Text> {
-  (before, after) = (lit_and_dimmed(canvas, :true_color), lit_and_dimmed(other, :true_color))
-  var found = Set<Text>()
-  for at, shade in lit_and_dimmed(canvas, :ansi16) {
-    if before[at] != after[at] { found.add(shade) }
-  }
-
-  expect found.size > 0
-  found
-}
-
-fn seated(person: Person) -> Picture {
-  draw(alone(Sitter { person, place: studio.Place { row: :bench, column: 0 } }), 1, [])
-}
-
-test "in 16 colors, no cloth has the backdrop's color, and skin's is its own" {
-  var clothes = Set<Text>(), skin = Set<Text>()
-
-  // That's more outfits and complexions than there are. Every third outfit has a headwrap of the
-  // same shape, so only the cloth changes.
-  for look in 0..24 {
-    for headwear in Headwear.all {
-      person = Person { name: "A", height: :tall, headwear, outfit: look, complexion: look }
-      drawn = seated(person)
-      clothes.add_all(colors_that_change(drawn, seated(Person { ..person, outfit: look + 3 })))
-      skin.add_all(colors_that_change(drawn, seated(Person { ..person, complexion: look + 1 })))
-    }
-  }
-
-  var furnished = backdrop(1)
-  draw_furniture(edit furnished, :bench, 1)
-  bench = colors_that_change(furnished, backdrop(1))
-  behind = Set.of(lit_and_dimmed(backdrop(1), :ansi16))
-  expect not clothes.has_any(behind)
-  expect not skin.has_any(behind) and not skin.has_any(bench)
-
-  // Or else a hidden head's cloth would pass for skin.
-  expect not skin.has_any(clothes)
 }
