@@ -2,7 +2,7 @@
 import ./duet { Step, expect_model_agrees }
 import ./fixtures { as_planned }
 import ./player { Player, escape, keys_to }
-import ./screens { hints_shown, moves_remaining, plan_of }
+import ./screens { hints_shown, moves_remaining, plan_of, status_of }
 import ./search
 import ./studio { Place }
 
@@ -173,6 +173,15 @@ test "after an imperfect shot, i shows how near I came, and changes nothing" {
   answer = player.press("a")
   expect plan_of(answer)[0].contains("Drissa") and not answer.contains("*")
   expect player.press("i") == near and player.press("i") == photograph
+}
+
+test "how near I came is said over a selected wish until any key, even one that does nothing" {
+  var player = Player.new(9, 1)
+  how_near = "You were 2 moves away from this perfect portrait."
+  expect status_of(player.press("sy\ti"))[0] == how_near
+  expect status_of(player.press("x"))
+    == ["Nobody's head or headwear may reach past the chin of someone behind them.", "Granted."]
+  expect status_of(player.press(escape))[0] == how_near
 }
 
 test "after a perfect shot, i only says that nobody needed to move" {

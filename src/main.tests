@@ -79,6 +79,11 @@ test "there's no family 0" {
   expect main() == 2 and Log.lines.any(line => line.contains("has to be 1 or more"))
 }
 
+test "a seed has to be an integer" {
+  Env.arguments = ["--seed", "abc"]
+  expect main() == 2 and Log.lines == ["picture: --seed has to be an integer (see --help)"]
+}
+
 test "in 16 colors, Sekou stands out from the backdrop, and Sali and Coura from the bench" {
   run_as_written()
   Env.arguments = ["--seed", "1960", "--family", "6"]

@@ -2,6 +2,7 @@
 import ./duet { Step, expect_model_agrees }
 import ./player { Player, escape, keys_to }
 import ./puzzle
+import ./screens { status_of }
 import ./studio { Place }
 
 test "the plan names everyone, and marks the cursor" {
@@ -18,6 +19,14 @@ test "the arrows move the cursor, which stops at the edges" {
   expect player.game.cursor == Place { row: :step, column: 2 }
   _ = player.press("\x1b[D".repeat(9) + "\x1b[B".repeat(9))
   expect player.game.cursor == Place { row: :mat, column: 0 }
+}
+
+test "an empty place has no verdict, and Space does nothing there" {
+  var player = Player.new(9, 1)
+  frame = player.frame_after("k")
+  expect status_of(frame.text()) == ["An empty place on the floor.", ""]
+  before = copy player.game
+  expect player.frame_after(" ").runs() == frame.runs() and player.game == before
 }
 
 test "two people change places, and u changes them back" {

@@ -158,6 +158,18 @@ test "p leafs through every print, and then goes back to the studio" {
   }
 }
 
+test "Space and Enter leaf through the prints too, and pick nobody" {
+  var player = Player.new(1960, 6)
+  studio_screen = player.press("")
+  first = player.press("p")
+  expect first.lines()[0] == "Prints: the Keïta family, sheet 1 of 2"
+  expect first.lines()[23] == "p next sheet  Esc back"
+  second = player.press(" ")
+  expect second.lines()[0] == "Prints: the Keïta family, sheet 2 of 2"
+  expect second.lines()[23] == "p or Esc back"
+  expect player.press("\r") == studio_screen and player.game.leading_from is none
+}
+
 // The list of wishes has just these titles, and the sheets of prints have them in the same order.
 fn expect_titles(seed: Int, number: Number, titles: [Str]) {
   var player = Player.new(seed, number)

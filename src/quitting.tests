@@ -81,6 +81,15 @@ test "q's question stays through a resize, and can be read and answered at 20 by
   expect player.session.has_quit()
 }
 
+test "the parts of q's question run together in 4 lines, and have a line each in 5" {
+  var player = Player.new(9, 1)
+  _ = player.press("sy")
+  _ = player.resize(40, 4)
+  expect player.press("q").trim().lines()
+    == ["Today's portraits won't be kept. Close", "the studio? y yes  n no"]
+  expect player.resize(40, 5).trim().lines() == [tally_warning, "Close the studio?", "y yes  n no"]
+}
+
 test "in a small window, q's question takes the place of the shutter's" {
   var player = Player.after_one_move()
   before = player.press("")

@@ -25,6 +25,11 @@ pub fn plan_of(screen: Str) -> List<Text> {
   })
 }
 
+// The two lines under the plan.
+pub fn status_of(screen: Str) -> List<Text> {
+  List.filled_by(2, line => copy text_at(screen, 21 + line, 0, 80).trim())
+}
+
 pub fn hints_shown(screen: Str) -> Text { text_at(screen, 2, 51, 29).trim() }
 
 pub fn moves_remaining(screen: Str) -> Int? { screen.lines()[22].cut_text(" move").0.to_int() }

@@ -1,6 +1,7 @@
 // s, and then the answer and the next family.
 import ./app { App }
-import ./player { Player, escape, keys_to }
+import ./player { Player, escape, keys_to, swap_moussa_and_oumou }
+import ./screens { status_of }
 
 test "a perfect portrait is taken at once, and counted when the next family comes" {
   var player = Player.new(3, 1)
@@ -16,6 +17,16 @@ test "a flawed portrait is asked about, and n or Esc keeps the film" {
   before = player.press("")
   expect player.press("s").contains("Take the picture?")
   expect player.press("l kj" + each("n", escape)) == before
+}
+
+test "a family is polite about two ungranted wishes, and goes across the river for four" {
+  (keys, granted, reaction) = each(
+    (swap_moussa_and_oumou, 3, "is polite about it, but they had hoped for more."),
+    ("", 1, "will try the studio across the river next year."),
+  )
+  screen = Player.new(9, 1).press(keys + "sy")
+  expect screen.contains("{granted} of 5 wishes granted")
+  expect status_of(screen)[0] == "Click! The Diarra family {reaction}"
 }
 
 test "the camera takes what's on the screen, even in the middle of a move" {

@@ -1,7 +1,7 @@
 // The list of wishes, and looking at each with Tab.
 import ./player { Player, escape }
 import ./puzzle { Number }
-import ./screens { has_whole, hints_shown }
+import ./screens { has_whole, hints_shown, status_of }
 
 test "the keys can grant every wish, and the list ticks them off" {
   var player = Player.new(2, each(1, 3, 6))
@@ -12,6 +12,24 @@ test "the keys can grant every wish, and the list ticks them off" {
 
   after = player.solve()
   expect after.count("✓") == count and after.contains("{count} of {count} wishes granted")
+}
+
+// Returns each stretch of text that has such a style.
+fn text_in_style(frame: Frame, is_wanted: fn(Style) -> Bool) -> List<Text> {
+  frame.runs().flat_map(line => line.filter(run => is_wanted(run.style))).map(run => run.text)
+}
+
+test "the wishes of whoever is at the cursor are in bold yellow, and an empty place has none" {
+  (keys, theirs): (Str, List<Text>) = each(("", ["Inna, Moussa on the bench"]), ("k", []))
+  frame = Player.new(9, 1).frame_after(keys)
+  expect text_in_style(frame, style => style.bold and style.color is :yellow) == theirs
+}
+
+test "the plan underlines just those whom the selected wish names" {
+  frame = Player.new(9, 1).frame_after("\t\t")
+  expect text_in_style(frame, style => style.reverse) == ["Print: The couple and baby", "[Inna]"]
+  expect text_in_style(frame, style => style.underline) == ["Drissa", "Oumou", "Assa"]
+  expect status_of(frame.text())[1] == "Inna's face gets into it."
 }
 
 test "Tab explains each wish in turn, and none of the words are cut off" {

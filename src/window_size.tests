@@ -1,8 +1,17 @@
-// A window that's too small for the page. What q and r do there is with their other tests.
+// Windows that are larger or smaller than the page. q's and r's own files have what they do there.
+import extra/tui { Frame }
 import ./app { App }
 import ./duet { SmallWindow, Step, expect_model_agrees }
 import ./player { Player, escape }
 import ./studio { Place }
+
+test "in a larger window, the page is in the middle" {
+  var player = Player.new(9, 1)
+  var expected = Frame.new((101, 31))
+  expected.put_frame(10, 3, player.frame_after(""))
+  player.session.resize((101, 31))
+  expect player.frame_after("").runs() == expected.runs()
+}
 
 test "a window that's too small says so, and takes no key but q" {
   var player = Player.new(1, 1)
