@@ -10,7 +10,6 @@ import ./portrait
 import ./prints
 import ./puzzle { Number }
 import ./screens { asks_to_start_over, has_whole, has_whole_quit_question, hints_shown, text_at }
-import ./search
 import ./studio { Place }
 import ./words
 
@@ -133,7 +132,7 @@ fn studio_left(model: Model) -> Int { 6 + (6 - model.family.width) * 7 / 2 }
 fn expect_screen_of(model: Model, screen: Str) {
   (group, width, wanted) = (model.shown(), model.family.width, model.family.wishes)
   left = studio_left(model)
-  for place in search.all_places(width) {
+  for place in studio.all_places(width) {
     name = if group.who_is_at(place) is some(who) { words.name(group, who) } else { "·" }
     written = text_at(screen, 20 - Int(place.row), left + 7 * place.column, 7)
     is_moved = model.led_to is not none

@@ -2,7 +2,6 @@
 import random
 import ./people { Headwear, Height, Person }
 import ./puzzle { Puzzle }
-import ./search
 import ./studio { Arrangement, Column, Place, Row }
 
 // A family of each size, and the first one after they stop growing.
@@ -65,7 +64,7 @@ pub fn is_perfect(family: Puzzle, group: Arrangement) -> Bool {
 // Makes this many moves at random, in the family's columns.
 pub fn muddled(family: Puzzle, start: Arrangement, moves: Int, seed: Int) -> Arrangement {
   var group = copy start, rng = random.new(seed)
-  places = search.all_places(family.width)
+  places = studio.all_places(family.width)
   for _ in 0..moves {
     group.swap(group.sitters[rng.below(group.sitters.size)].place, places[rng.below(places.size)])
   }
@@ -77,7 +76,7 @@ pub fn muddled(family: Puzzle, start: Arrangement, moves: Int, seed: Int) -> Arr
 pub fn fewest_up_to_two(family: Puzzle, start: Arrangement) -> Int? {
   if is_perfect(family, start) { return 0 }
   var group = copy start, moves = List<(Place, Place)>(), fewest: Int? = none
-  places = search.all_places(family.width)
+  places = studio.all_places(family.width)
   for at, a in places { moves.append(places[..at].map(b => (a, b))) }
 
   backward = family.wishes.reversed()  // This only saves time.

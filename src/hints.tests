@@ -3,7 +3,6 @@ import ./duet { Step, expect_model_agrees }
 import ./fixtures { as_planned }
 import ./player { Player, escape, keys_to }
 import ./screens { hints_shown, moves_remaining, plan_of, status_of }
-import ./search
 import ./studio { Place }
 
 fn suggests_swap(screen: Str, a: Str, b: Str) -> Bool {
@@ -198,7 +197,7 @@ test "in the assistant's portrait, the cursor can be seen among the stars, and c
   var player = Player.new(1960, 6)
   screen = player.press("syi")
   expect screen.lines()[23].contains("i your photograph")
-  for place in search.all_places(6) {
+  for place in studio.all_places(6) {
     frame = player.frame_after(keys_to(place))
     expect frame.text() == screen
     expect frame.runs()[20 - Int(place.row)].any(run => run.style.reverse)

@@ -24,7 +24,7 @@ pub fn within(family: Puzzle, start: Arrangement, limit: Int) -> Arrangement? {
 fn mend(family: Puzzle, edit group: Arrangement, moves: Int) -> Bool {
   suspects = at_fault(family, group) else return true
   if moves == 0 { return false }
-  for to in search.all_places(family.width) {
+  for to in studio.all_places(family.width) {
     for who in suspects {
       from = group.sitters[who].place
       group.swap(from, to)
@@ -89,7 +89,7 @@ fn anneal(
   take group: Arrangement,
   edit best: Arrangement,
 ) {
-  places = search.all_places(family.width)
+  places = studio.all_places(family.width)
   var cost =
     family.wishes.sum(wish => cost_of(group, wish)) + cost_of_move * route.distance(start, group)
   for swap in 0..swaps_per_round {

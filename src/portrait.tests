@@ -2,7 +2,6 @@ import ./faces { alone, crowd, face_area, group_of, skin_seen, text_of }
 import ./fixtures { Entry, arrange }
 import ./people { Headwear, Height }
 import ./puzzle
-import ./search
 
 fn count_faces(canvas: Picture) -> Int { text_of(canvas).count("•‿•") }
 
@@ -94,7 +93,7 @@ fn expect_honest(group: Arrangement, width: Width) {
 
 test "a face is drawn just where the rules measure it, in every place of every studio" {
   width: Width = each(1, 2, 3, 4, 5, 6)
-  for place in search.all_places(width) {
+  for place in studio.all_places(width) {
     for height in Height.all {
       group = arrange([(place.row, place.column, height, :bare)])
       face = face_area(group.sitters[0], width)

@@ -1,6 +1,5 @@
 import ./fixtures { after_moves, arrange, as_planned }
 import ./puzzle
-import ./search
 
 fn places_of(group: Arrangement) -> List<Size> { group.sitters.map(it => index_of(it.place)) }
 
@@ -15,7 +14,7 @@ test "no way is shorter, to any arrangement of four people in eight places" {
 
   // Each arrangement is first met after the fewest moves that reach it.
   var met: List<(Arrangement, Int)> = [(start, 0)], seen = Set.of([places_of(start)]), at = 0
-  places = search.all_places(2)
+  places = studio.all_places(2)
   while at < met.size {
     (end, fewest) = copy met[at]
     expect distance(start, end) == fewest and between(start, end, [:every_face]).size == fewest

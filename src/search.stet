@@ -11,18 +11,9 @@ const max_swaps = 2_000
 // How often a swap is kept though it makes things worse, to get out of a dead end.
 const chance_of_detour = 0.01
 
-pub fn all_places(width: Width) -> List<Place> {
-  var places = List<Place>()
-  for row in Row.all {
-    for column in 0..width { places.push(Place { row, column: Column(column) }) }
-  }
-
-  places
-}
-
 // Puts each person in a random place.
 pub fn scatter(edit rng: Rng, people: [Person], width: Width) -> Arrangement {
-  var places = all_places(width), group = Arrangement.new()
+  var places = studio.all_places(width), group = Arrangement.new()
   rng.shuffle(edit places)
 
   // allow(slow-guard): checking that the place is free looks at 17 people at most.
@@ -33,7 +24,7 @@ pub fn scatter(edit rng: Rng, people: [Person], width: Width) -> Arrangement {
 
 // Moves people until the wishes are all granted, or until it gives up.
 pub fn improve(edit rng: Rng, edit group: Arrangement, width: Width, goals: [Wish]) {
-  places = all_places(width)
+  places = studio.all_places(width)
   var cost = total_cost(group, goals)
   for _ in 0..max_swaps {
     if cost == 0 { return }

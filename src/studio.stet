@@ -18,6 +18,15 @@ pub type Column = Int where 0 <= it < max_width
 pub type Width = Int where 1 <= it <= max_width
 pub data Place { row: Row, column: Column }
 
+pub fn all_places(width: Width) -> List<Place> {
+  var places = List<Place>()
+  for row in Row.all {
+    for column in 0..width { places.push(Place { row, column: Column(column) }) }
+  }
+
+  places
+}
+
 // A person in a place.
 pub data Sitter { person: Person, place: Place }
 
