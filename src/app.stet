@@ -4,7 +4,7 @@ import ./assistant { Advice, Hint }
 import ./family
 import ./puzzle { Number }
 import ./sitting { Sitting }
-import ./studio { Arrangement, Column, Place, Row }
+import ./studio { Arrangement, Column, Move, Place, Row }
 import ./wishes { Wish, depth }
 
 // `prints` holds which sheet of them is showing.
@@ -177,7 +177,8 @@ pub spec fn App.has_placed(self, before: App, from: Place) -> Bool {
   @leading_from is none
     and @sitting.group.is_swap_of(before.sitting.group, from, before.cursor)
     and @sitting.moves
-      == before.sitting.moves + if from == before.cursor { [] } else { [(from, before.cursor)] }
+      == before.sitting.moves
+        + if from == before.cursor { [] } else { [Move { from, to: before.cursor }] }
 }
 
 // Picks the person at the cursor, or places the one who was picked.
@@ -215,10 +216,10 @@ pub fn App.undo(edit self) {
   claim @leading_from is none
   claim if old @leading_from is none
       and not old @sitting.is_shot
-      and (old @sitting.moves).last() is some((from, to)) {
-    @sitting.group.is_swap_of(old @sitting.group, from, to)
-      and @sitting.moves + [(from, to)] == old @sitting.moves
-      and @cursor == from
+      and (old @sitting.moves).last() is some(move) {
+    @sitting.group.is_swap_of(old @sitting.group, move.from, move.to)
+      and @sitting.moves + [move] == old @sitting.moves
+      and @cursor == move.from
   } else {
     identical(@sitting, old @sitting)
   }
@@ -291,15 +292,15 @@ pub fn App.ask_assistant(edit self) {
   }
 
   hint = advice.hint() else panic("someone has to move")
-  if @sitting.group.who_is_at(hint.from) is none { panic("a hint leads someone") }
+  if @sitting.group.who_is_at(hint.move.from) is none { panic("a hint leads someone") }
   if @hint is none { @hints += 1 }
-  (@advice, @hint, @leading_from, @cursor) = (advice, hint, hint.from, hint.to)
+  (@advice, @hint, @leading_from, @cursor) = (advice, hint, hint.move.from, hint.move.to)
 }
 
 // Returns the hint if it's the move that's being tried.
 pub fn App.hint_on_show(self) -> Hint? {
   hint = try @hint
-  if @leading_from == hint.from and @cursor == hint.to { hint } else { none }
+  if @leading_from == hint.move.from and @cursor == hint.move.to { hint } else { none }
 }
 
 // Returns how far the photograph is from the assistant's portrait, while that's showing.

@@ -2,15 +2,14 @@
 // at a time.
 import ./nearby
 import ./puzzle { Puzzle }
-import ./route { Move, leads }
-import ./sitting { place_after }
-import ./studio { Arrangement, Place, exchanged }
+import ./route { leads }
+import ./studio { Arrangement, Move, Place, exchanged, place_after }
 
 // No portrait that's this few moves away is ever missed.
 const sure_moves = 2
 
 // All that the player is told. `moves_left` includes this one.
-pub data Hint { from: Place, to: Place, moves_left: Size }
+pub data Hint { move: Move, moves_left: Size }
 
 pub type Advice { pub readonly start: Arrangement, moves: List<Move>, end: Arrangement }
   claim leads(@start, @moves, @end)
@@ -19,19 +18,14 @@ pub type Advice { pub readonly start: Arrangement, moves: List<Move>, end: Arran
 pub spec fn Advice.is_for(self, family: Puzzle) -> Bool {
   @end.has_same_people(family.arrival)
     and @end.fits(family.width)
-    and (every move in @moves {
-      move.0.column < family.width and move.1.column < family.width
-    })
+    and (every move in @moves { move.fits(family.width) })
     and every wish in family.wishes { wish.is_granted(@end) }
 }
 
 pub fn Advice.moves_left(self) -> Size { @moves.size }
 
 // Returns none if nobody needs to move.
-pub fn Advice.hint(self) -> Hint? {
-  (from, to) = try @moves.first()
-  Hint { from, to, moves_left: @moves.size }
-}
+pub fn Advice.hint(self) -> Hint? { Hint { move: try @moves.first(), moves_left: @moves.size } }
 
 // Returns the portrait that the hints lead to.
 pub fn Advice.portrait(self) -> read Arrangement { @end }
@@ -50,7 +44,7 @@ pub fn advise(family: Puzzle, group: Arrangement, earlier: Advice?) -> Advice {
 
   claim if earlier is some(advice)
       and advice.hint() is some(hint)
-      and group.is_swap_of(advice.start, hint.from, hint.to) {
+      and group.is_swap_of(advice.start, hint.move.from, hint.move.to) {
     result.moves_left() == hint.moves_left - 1 and result.portrait() == advice.portrait()
   }
 
@@ -71,7 +65,7 @@ pub fn advise(family: Puzzle, group: Arrangement, earlier: Advice?) -> Advice {
 }
 
 fn Advice.after_first_move(self) -> Advice? {
-  (from, to) = try @moves.first()
+  Move { from, to } = try @moves.first()
   var start = copy @start
   start.swap(from, to)
   prove every sitter in @start.sitters {
@@ -86,7 +80,7 @@ fn Advice.after_first_move(self) -> Advice? {
 proof fn first_move_comes_first(place: Place, moves: [Move]) {
   require moves.size > 0
   claim place_after(place, moves)
-    == place_after(exchanged(place, moves[0].0, moves[0].1), moves[1..])
+    == place_after(exchanged(place, moves[0].from, moves[0].to), moves[1..])
 
   if moves.size > 1 { first_move_comes_first(place, moves[..moves.size - 1]) }
 }

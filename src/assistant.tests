@@ -8,8 +8,8 @@ fn expect_hints_lead_there(family: Puzzle, take group: Arrangement, take advice:
     hint = advice.hint() else panic("the hints ran out")
     expect hint.moves_left == left and left <= route.distance(group, family.answer())
     expect fewest_up_to_two(family, group) == if left <= 2 { left } else { none }
-    expect group.who_is_at(hint.from) is not none and hint.to.column < family.width
-    group.swap(hint.from, hint.to)
+    expect group.who_is_at(hint.move.from) is not none and hint.move.to.column < family.width
+    group.swap(hint.move.from, hint.move.to)
     advice = advise(family, group, advice)
   }
 
@@ -53,8 +53,10 @@ test "a portrait isn't approved if it's flawed, out of reach or of other people"
   expect approve(family, family.arrival, family.arrival) is none
   expect approve(family, puzzle.generate(10, 1).arrival, family.answer()) is none
 
-  shift =
-    family.answer().sitters.map(it => (it.place, Place { ..it.place, column: it.place.column + 3 }))
+  shift = family.answer().sitters.map(it => {
+    Move { from: it.place, to: Place { ..it.place, column: it.place.column + 3 } }
+  })
+
   shifted = after_moves(family.answer(), shift)
   expect is_perfect(family, shifted) and approve(family, family.arrival, shifted) is none
 }

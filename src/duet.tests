@@ -178,8 +178,8 @@ fn expect_status_of(model: Model, screen: Str) {
     expect model.quit_warning() == "{about.trim()}" and verdict.trim() == "Close the studio?"
   } else if model.has_hint
       and model.advice?.hint() is some(hint)
-      and model.picked == hint.from
-      and model.cursor == hint.to {
+      and model.picked == hint.move.from
+      and model.cursor == hint.move.to {
     expect_hint_of(model, about)
     expect verdict.starts_with("{hint.moves_left} move")
   } else if model.led_to is some((_, moves)) and (model.last_key == 'i' or model.selected < 0) {

@@ -2,7 +2,7 @@
 import random
 import ./people { Headwear, Height, Person }
 import ./puzzle { Puzzle }
-import ./studio { Arrangement, Column, Place, Row }
+import ./studio { Arrangement, Column, Move, Place, Row }
 
 // A family of each size, and the first one after they stop growing.
 pub type EarlyNumber = Int where 1 <= it <= 7
@@ -50,9 +50,9 @@ pub const nearly_perfect = """
   Diaba  Sekou   Safi   Coura  Inna    Siaka
   """
 
-pub fn after_moves(start: Arrangement, moves: [(Place, Place)]) -> Arrangement {
+pub fn after_moves(start: Arrangement, moves: [Move]) -> Arrangement {
   var group = copy start
-  for (from, to) in moves { group.swap(from, to) }
+  for move in moves { group.swap(move.from, move.to) }
 
   group
 }
@@ -75,22 +75,22 @@ pub fn muddled(family: Puzzle, start: Arrangement, moves: Int, seed: Int) -> Arr
 // Returns the fewest moves to a perfect portrait, if that's two at most, by trying every one.
 pub fn fewest_up_to_two(family: Puzzle, start: Arrangement) -> Int? {
   if is_perfect(family, start) { return 0 }
-  var group = copy start, moves = List<(Place, Place)>(), fewest: Int? = none
+  var group = copy start, moves = List<Move>(), fewest: Int? = none
   places = studio.all_places(family.width)
-  for at, a in places { moves.append(places[..at].map(b => (a, b))) }
+  for at, from in places { moves.append(places[..at].map(to => Move { from, to })) }
 
   backward = family.wishes.reversed()  // This only saves time.
-  for (a, b) in moves {
-    group.swap(a, b)
+  for first in moves {
+    group.swap(first.from, first.to)
     if is_perfect(family, group) { return 1 }
-    for (c, d) in moves {
+    for second in moves {
       if fewest is not none { break }
-      group.swap(c, d)
+      group.swap(second.from, second.to)
       if backward.all(wish => wish.is_granted(group)) { fewest = 2 }
-      group.swap(c, d)
+      group.swap(second.from, second.to)
     }
 
-    group.swap(a, b)
+    group.swap(first.from, first.to)
   }
 
   fewest

@@ -65,8 +65,8 @@ test "a hint is given over a selected wish, and the arrows lead that person else
   var player = Player.new(9, 1)
   expect moves_remaining(player.press("\ti")) == 2
   hint = player.game.hint else panic("there's no hint")
-  screen = player.press(if hint.to.column == 0 { "l" } else { "h" })
-  expect player.game.leading_from == hint.from and player.game.cursor != hint.to
+  screen = player.press(if hint.move.to.column == 0 { "l" } else { "h" })
+  expect player.game.leading_from == hint.move.from and player.game.cursor != hint.move.to
   expect not screen.contains("Hint:") and screen.contains("Nobody's head or headwear may")
 }
 
@@ -141,9 +141,9 @@ test "a hint's number falls if its move is made by hand, from the other end" {
   var player = Player.new(1960, 3)
   var left = moves_remaining(player.press("i")) else panic("there's no hint")
   while left > 1 {
-    hint = player.game.hint else panic("there's no hint")
-    is_swap = player.game.sitting.group.who_is_at(hint.to) is not none
-    (from, to) = if is_swap { (hint.to, hint.from) } else { (hint.from, hint.to) }
+    move = player.game.hint?.move else panic("there's no hint")
+    is_swap = player.game.sitting.group.who_is_at(move.to) is not none
+    (from, to) = if is_swap { (move.to, move.from) } else { (move.from, move.to) }
     left -= 1
     expect moves_remaining(player.press("{escape}{keys_to(from)} {keys_to(to)} i")) == left
   }

@@ -91,7 +91,7 @@ fn Model.ask(edit self) {
   @advice = assistant.advise(@family, @shown(), @advice)
   hint = @advice?.hint() else panic("there's no hint")
   if not @has_hint { @hints += 1 }
-  (@picked, @cursor, @has_hint) = (hint.from, hint.to, true)
+  (@picked, @cursor, @has_hint) = (hint.move.from, hint.move.to, true)
 }
 
 // Plays on as if the shot hadn't been taken, and takes every hint.

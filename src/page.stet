@@ -204,7 +204,7 @@ fn suggestion(game: App, hint: Hint, after: Arrangement) -> Text {
     else => " It loses wishes, only for now."
   }
 
-  "Hint: {words.move(before, hint.from, hint.to)}{caveat}"
+  "Hint: {words.instruction(before, hint.move)}{caveat}"
 }
 
 fn moves_remaining(hint: Hint) -> Text {

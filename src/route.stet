@@ -1,10 +1,6 @@
 // The shortest way from one arrangement of a family to another.
-import ./sitting { place_after }
-import ./studio { Arrangement, Place, max_width }
+import ./studio { Arrangement, Move, Place, max_width, place_after }
 import ./wishes { Wish }
-
-// Someone is led from the first place to the second.
-pub type Move = (Place, Place)
 
 pub spec fn leads(start: Arrangement, moves: [Move], end: Arrangement) -> Bool {
   end.has_same_people(start) and every who, sitter in end.sitters {
@@ -37,7 +33,7 @@ pub fn between(start: Arrangement, end: Arrangement, wanted: [Wish]) -> List<Mov
   claim leads(start, result, end)
   claim every width: Int {
     if start.fits(width) and end.fits(width) {
-      every move in result { move.0.column < width and move.1.column < width }
+      every move in result { move.fits(width) }
     }
   }
 
@@ -46,14 +42,13 @@ pub fn between(start: Arrangement, end: Arrangement, wanted: [Wish]) -> List<Mov
     invariant leads(start, moves, group)
     invariant every width: Int {
       if start.fits(width) and end.fits(width) {
-        group.fits(width)
-          and every move in moves { move.0.column < width and move.1.column < width }
+        group.fits(width) and every move in moves { move.fits(width) }
       }
     }
 
-    (from, to) = gentlest_move(group, end, wanted)
-    group.swap(from, to)
-    moves.push((from, to))
+    move = gentlest_move(group, end, wanted)
+    group.swap(move.from, move.to)
+    moves.push(move)
   }
 
   moves
@@ -61,13 +56,17 @@ pub fn between(start: Arrangement, end: Arrangement, wanted: [Wish]) -> List<Mov
 
 // It loses the fewest wishes, and then grants the most.
 fn gentlest_move(group: Arrangement, end: Arrangement, wanted: [Wish]) -> Move {
-  claim any who, sitter in end.sitters { result == (group.sitters[who].place, sitter.place) }
+  claim any who, sitter in end.sitters {
+    result == Move { from: group.sitters[who].place, to: sitter.place }
+  }
 
-  choices =
-    List.filled_by(end.sitters.size, who => (group.sitters[who].place, end.sitters[who].place))
-  choices.filter(((from, to)) => from != to).min_by(((from, to)) => {
+  choices = List.filled_by(end.sitters.size, who => {
+    Move { from: group.sitters[who].place, to: end.sitters[who].place }
+  })
+
+  choices.filter(move => move.from != move.to).min_by(move => {
     var after = copy group
-    after.swap(from, to)
+    after.swap(move.from, move.to)
     (wishes.count_lost(wanted, group, after), -wishes.count_granted(wanted, after))
   }) else panic("someone is out of place")
 }

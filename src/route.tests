@@ -20,7 +20,7 @@ test "no way is shorter, to any arrangement of four people in eight places" {
     expect distance(start, end) == fewest and between(start, end, [:every_face]).size == fewest
     for sitter in end.sitters {
       for to in places {
-        next = after_moves(end, [(sitter.place, to)])
+        next = after_moves(end, [Move { from: sitter.place, to }])
         if seen.has(places_of(next)) { continue }
         seen.add(places_of(next))
         met.push((next, fewest + 1))
@@ -40,7 +40,7 @@ test "in a large family, each move takes someone to where they end up" (shuffle:
   expect moves.size == distance(family.arrival, end) and moves.size <= shuffle.size
 
   var group = copy family.arrival
-  for (from, to) in moves {
+  for Move { from, to } in moves {
     expect group.who_is_at(from) is some(who) and end.sitters[who].place == to
     group.swap(from, to)
   }
@@ -58,5 +58,5 @@ test "known arrangements are 6, 15 and 17 moves from their family's own answer" 
 test "a move that loses a wish is put off" {
   start = arrange([(:mat, 0, :baby, :bare), (:mat, 1, :tall, :bare), (:step, 0, :tall, :bare)])
   end = arrange([(:floor, 0, :baby, :bare), (:mat, 1, :tall, :bare), (:step, 2, :tall, :bare)])
-  expect between(start, end, [:beside(0, 1)]).map(move => move.0.row) == [:step, :mat]
+  expect between(start, end, [:beside(0, 1)]).map(move => move.from.row) == [:step, :mat]
 }

@@ -1,13 +1,13 @@
 // One family's visit: any number of moves, and then one shot.
 import ./puzzle { Puzzle }
-import ./studio { Arrangement, Place }
+import ./studio { Arrangement, Move, Place, place_after }
 import ./wishes
 
 pub type Sitting {
   pub readonly puzzle: Puzzle,
   pub readonly group: Arrangement,
-  // The swaps that can be undone, oldest first.
-  pub readonly moves: List<(Place, Place)> = [],
+  // The moves that can be undone, oldest first.
+  pub readonly moves: List<Move> = [],
   pub readonly is_shot: Bool = false,
 }
   // The people in the studio are always the ones who arrived.
@@ -15,9 +15,7 @@ pub type Sitting {
 
   // Nobody is outside the family's columns, and no undo would take them there.
   claim @group.fits(@puzzle.width)
-  claim every move in @moves {
-    move.0.column < @puzzle.width and move.1.column < @puzzle.width
-  }
+  claim every move in @moves { move.fits(@puzzle.width) }
 
   // The moves are the whole story of how everyone got from where they arrived to where they are.
   claim every who, sitter in @group.sitters {
@@ -31,11 +29,6 @@ pub type Sitting {
   claim every method {
     if old @is_shot { identical(self, old self) }
   }
-
-pub spec fn place_after(start: Place, moves: [(Place, Place)]) -> Place {
-  (a, b) = moves.last() else return start
-  studio.exchanged(place_after(start, moves[..moves.size - 1]), a, b)
-}
 
 pub fn Sitting.new(take puzzle: Puzzle) -> Sitting {
   claim identical(result.puzzle, puzzle) and result.is_fresh()
@@ -54,29 +47,29 @@ pub fn Sitting.swap(edit self, a: Place, b: Place) {
   claim @is_shot == old @is_shot
   claim if not @is_shot {
     @group.is_swap_of(old @group, a, b)
-      and @moves == if a == b { old @moves } else { old @moves + [(a, b)] }
+      and @moves == if a == b { old @moves } else { old @moves + [Move { from: a, to: b }] }
   }
 
   if @is_shot or a == b { return }
   @group.swap(a, b)
-  @moves.push((a, b))
+  @moves.push(Move { from: a, to: b })
 }
 
 // Takes back the last move, and returns the place that it began from.
 pub fn Sitting.undo(edit self) -> Place? {
   claim @is_shot == old @is_shot
-  claim if not @is_shot and (old @moves).last() is some((from, to)) {
-    result == from
-      and @group.is_swap_of(old @group, from, to)
-      and old @moves == @moves + [(from, to)]
+  claim if not @is_shot and (old @moves).last() is some(move) {
+    result == move.from
+      and @group.is_swap_of(old @group, move.from, move.to)
+      and old @moves == @moves + [move]
   } else {
     result is none and identical(self, old self)
   }
 
   if @is_shot { return none }
-  (from, to) = try @moves.pop()
-  @group.swap(from, to)
-  from
+  move = try @moves.pop()
+  @group.swap(move.from, move.to)
+  move.from
 }
 
 // Takes back every move at once.

@@ -11,30 +11,30 @@ test "moving each person to their place in the solution is perfect" {
   expect sitting.is_perfect()
 }
 
-test "undoing every move brings back the way they arrived" (moves: List<(Place, Place)>) {
+test "undoing every move brings back the way they arrived" (moves: List<Move>) {
   var sitting = large_sitting()
-  for (a, b) in moves { sitting.swap(a, b) }
+  for move in moves { sitting.swap(move.from, move.to) }
 
   while sitting.undo() is not none {}
   expect sitting.group == sitting.puzzle.arrival
 }
 
 test "starting over brings back the way they arrived, and leaves nothing to undo" (
-  moves: List<(Place, Place)>,
+  moves: List<Move>,
 ) {
   var sitting = large_sitting()
-  for (a, b) in moves { sitting.swap(a, b) }
+  for move in moves { sitting.swap(move.from, move.to) }
 
   sitting.start_over()
   expect sitting == large_sitting() and sitting.undo() is none
 }
 
-test "each undo takes back one move, latest first" (moves: List<(Place, Place)>) {
+test "each undo takes back one move, latest first" (moves: List<Move>) {
   var sitting = large_sitting(), history = List<(Arrangement, Place)>()
-  for (a, b) in moves {
+  for Move { from, to } in moves {
     // Putting someone back where they were isn't a move.
-    if a != b { history.push((sitting.group, a)) }
-    sitting.swap(a, b)
+    if from != to { history.push((sitting.group, from)) }
+    sitting.swap(from, to)
   }
 
   for _, (before, from) in reverse history {

@@ -81,6 +81,18 @@ pub spec fn Arrangement.is_swap_of(self, before: Arrangement, a: Place, b: Place
     and every who, sitter in @sitters { sitter.place == exchanged(before.sitters[who].place, a, b) }
 }
 
+// Someone is led from one place to another, and whoever was there takes the place that they left.
+pub data Move { from: Place, to: Place }
+
+// Whether both places are within this many columns.
+pub spec fn Move.fits(self, width: Int) -> Bool { @from.column < width and @to.column < width }
+
+// Where someone who starts in this place ends up after these moves.
+pub spec fn place_after(start: Place, moves: [Move]) -> Place {
+  last = moves.last() else return start
+  exchanged(place_after(start, moves[..moves.size - 1]), last.from, last.to)
+}
+
 pub fn Arrangement.new() -> Arrangement { Arrangement {} }
 
 pub fn Arrangement.add(edit self, take person: Person, place: Place) {

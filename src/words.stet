@@ -1,7 +1,7 @@
 // Puts people and wishes into words.
 import ./crop
 import ./people { Height }
-import ./studio { Arrangement, Place, max_width }
+import ./studio { Arrangement, Move, max_width }
 import ./wishes { Wish }
 
 pub fn name(group: Arrangement, who: Size) -> Text { group.sitters[who].person.name }
@@ -57,7 +57,8 @@ pub fn whether_seen(group: Arrangement, who: Size) -> Text {
 const ordinals: [Str; max_width] = ["first", "second", "third", "fourth", "fifth", "sixth"]
 
 // Who goes where, or which two swap.
-pub fn move(group: Arrangement, from: Place, to: Place) -> Text {
+pub fn instruction(group: Arrangement, move: Move) -> Text {
+  Move { from, to } = move
   mover = name(group, group.who_is_at(from) else panic("a move leads someone"))
   if group.who_is_at(to) is some(other) { return "{mover} and {name(group, other)} swap." }
   "{mover} goes to the {to.row.name}'s {ordinals[to.column]} place."
