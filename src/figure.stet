@@ -1,8 +1,9 @@
-// Draws one person, seven cells wide.
+// Draws one person. Each shape is written out as wide as a place.
 //
 // The eyes and mouth are the middle three cells at the level of the chin. Every line of a figure,
 // from its lap up to `Sitter.top`, is drawn in those three cells, and nothing is drawn above that.
 // So somebody is in the way of a face's eyes exactly when the rules say that it's hidden.
+import ./layout { place_width }
 import ./people { Person }
 import ./picture { Color, Picture, color }
 import ./studio { Sitter }
@@ -125,7 +126,13 @@ fn draw_hidden_head(edit canvas: Picture, left: Int, brow_row: Int, person: Pers
 // Draws a line of cloth: an outline, and a pattern that's centered in it.
 fn draw_band(edit canvas: Picture, left: Int, row: Int, outline: Str, pattern: Str, dress: Cloth) {
   canvas.paint(left, row, outline, dress.ground)
-  canvas.fill(left + (7 - pattern.char_count()) / 2, row, pattern, dress.print, dress.ground)
+  canvas.fill(
+    left + (place_width - pattern.char_count()) / 2,
+    row,
+    pattern,
+    dress.print,
+    dress.ground,
+  )
 }
 
 fn draw_body(

@@ -4,24 +4,19 @@ import extra/tui { Frame, Run, Style }
 import ./app { App, Question }
 import ./assistant { Hint }
 import ./crop
+import ./layout { body_top, columns, keys_line, rows, status_top }
 import ./picture { Picture }
 import ./plan
 import ./portrait
 import ./prints
 import ./studio { Arrangement }
+import ./styles
 import ./wish_list
 import ./wishes
 import ./words
 
-// The game is laid out on a page of this size, in the middle of the terminal.
-pub const columns = 80
-pub const rows = 24
-
-const studio_left = 6
 const plan_top = portrait.rows
 const wishes_left = columns - wish_list.columns
-const status_top = 21
-const help_line = 23
 
 pub fn draw(game: App, palette: ColorSupport) -> Frame {
   match game.screen {
@@ -58,9 +53,9 @@ const how_to_play = """
 fn help_page() -> Frame {
   var frame = Frame.new((columns, rows))
   frame.put(0, 0, "Everyone in the Picture", Style { bold: true })
-  for index, line in how_to_play.lines() { frame.put(0, 2 + index, line, Style {}) }
+  for index, line in how_to_play.lines() { frame.put(0, body_top + index, line, Style {}) }
 
-  frame.put(0, help_line, "? or Esc back", Style { dim: true })
+  frame.put(0, keys_line, "? or Esc back", Style { dim: true })
   frame
 }
 
@@ -80,9 +75,9 @@ fn prints_page(game: App, sheet: Size, palette: ColorSupport) -> Frame {
 
   title = "{kind}: the {game.sitting.puzzle.surname} family, sheet {sheet + 1} of {sheets.size}"
   frame.put(0, 0, title, Style { bold: true })
-  frame.put_frame(0, 2, sheets[sheet])
+  frame.put_frame(0, body_top, sheets[sheet])
   help = if sheet + 1 < sheets.size { "p next sheet  Esc back" } else { "p or Esc back" }
-  frame.put(0, help_line, help, Style { dim: true })
+  frame.put(0, keys_line, help, Style { dim: true })
   frame
 }
 
@@ -90,7 +85,7 @@ fn studio_page(game: App, palette: ColorSupport) -> Frame {
   var frame = Frame.new((columns, rows))
   group = game.preview()
   unused = studio.max_width - game.sitting.puzzle.width
-  left = studio_left + unused * portrait.place_width / 2
+  left = layout.left_margin + unused * layout.place_width / 2
   marked_portrait(game, group, palette).put_on(edit frame, left - portrait.margin, 0, palette)
   plan.draw(edit frame, left, plan_top, game, group)
   frame.put_frame(wishes_left, 0, wish_list.draw(game, group))
@@ -100,7 +95,7 @@ fn studio_page(game: App, palette: ColorSupport) -> Frame {
     draw_status(edit frame, game, group)
   }
 
-  frame.put(0, help_line, key_help(game), Style { dim: true })
+  frame.put(0, keys_line, key_help(game), Style { dim: true })
   frame
 }
 
@@ -193,7 +188,7 @@ fn draw_status(edit frame: Frame, game: App, group: Arrangement) {
   }
 
   frame.put(0, status_top, about, Style {})
-  frame.put(0, status_top + 1, verdict, if is_well { wish_list.granted } else { wish_list.refused })
+  frame.put(0, status_top + 1, verdict, if is_well { styles.granted } else { styles.refused })
 }
 
 fn suggestion(game: App, hint: Hint, after: Arrangement) -> Text {

@@ -1,14 +1,14 @@
 // The seating plan below the portrait, where the player's cursor is.
 import extra/tui { Frame, Style }
 import ./app { App }
-import ./portrait { place_width }
+import ./layout { left_margin, place_width }
 import ./studio { Arrangement, Place, Row }
 
 // `left` is where the first column of places begins. The back row is at the top.
 pub fn draw(edit frame: Frame, left: Int, top: Int, game: App, group: Arrangement) {
   for row in Row.all {
     line = top + Row.all.size - 1 - Int(row)
-    frame.put(left - 6, line, row.name.pad_start(5), Style { dim: true })
+    frame.put(left - left_margin, line, row.name.pad_start(left_margin - 1), Style { dim: true })
     for column in 0..game.sitting.puzzle.width {
       place = Place { row, column }
       who = group.who_is_at(place)

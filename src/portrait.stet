@@ -1,12 +1,10 @@
 // Draws the studio as the camera sees it, from the backdrop forward.
 import ./crop { Crop }
 import ./figure
+import ./layout { place_width }
 import ./picture { Area, Picture, color }
 import ./studio { Arrangement, Row, Sitter, Width }
 import ./wishes { Wish }
-
-// How many cells across each place takes up.
-pub const place_width = 7
 
 // The backdrop shows for this many cells on each side of the family.
 pub const margin = 1

@@ -2,16 +2,17 @@
 import colors { ColorSupport }
 import extra/tui { Frame, Style }
 import ./crop
+import ./layout
 import ./picture { Picture, color }
 import ./portrait
 import ./studio { Arrangement }
-import ./wish_list
+import ./styles
 import ./wishes { Order, Wish }
 import ./words
 
 // The size of a sheet, which is enough for a print of the whole portrait.
-const columns = 80
-const rows = 21
+const columns = layout.columns
+const rows = layout.keys_line - layout.body_top
 
 const gap = 2
 const caption_rows = 2
@@ -48,9 +49,9 @@ pub fn sheets(
 fn card_for(whole: Picture, group: Arrangement, order: Order, palette: ColorSupport) -> Frame {
   print = whole.cut(portrait.area_of(crop.framed(group, order.faces)))
   (note, style) = match crop.flaw(group, order.faces) {
-    none => ("✓ counts", wish_list.granted)
-    some(:hidden(who)) => ("✗ {words.name(group, who)} is hidden", wish_list.refused)
-    some(:stranger(who)) => ("✗ {words.name(group, who)} is in it", wish_list.refused)
+    none => ("✓ counts", styles.granted)
+    some(:hidden(who)) => ("✗ {words.name(group, who)} is hidden", styles.refused)
+    some(:stranger(who)) => ("✗ {words.name(group, who)} is in it", styles.refused)
   }
 
   width = max(print.columns + 2, max(order.title.char_count(), note.char_count()))

@@ -3,6 +3,7 @@ import colors { ColorSupport }
 import extra/term_ui as ui
 import extra/tui { Key }
 import ./app { App, Question }
+import ./layout
 import ./page
 
 data Direction { arrow: Key, letter: Char, right: i8 = 0, back: i8 = 0 }
@@ -26,15 +27,15 @@ pub fn show(edit game: App, palette: ColorSupport) {
   claim never uses ui.quit except [quit_or_ask, handle_answer]
 
   ui.with_size((columns, rows) => {
-    if columns < page.columns or rows < page.rows {
+    if columns < layout.columns or rows < layout.rows {
       ui.styled_text(page.small_window(game, rows))
       return handle_small_window_keys(edit game)
     }
 
     ui.canvas((edit frame) => {
       frame.put_frame(
-        (columns - page.columns) / 2,
-        (rows - page.rows) / 2,
+        (columns - layout.columns) / 2,
+        (rows - layout.rows) / 2,
         page.draw(game, palette),
       )
     })

@@ -1,15 +1,14 @@
 // The panel beside the portrait, which ticks off the family's wishes.
 import extra/tui { Frame, Style }
 import ./app { App }
+import ./layout
 import ./studio { Arrangement }
+import ./styles
 import ./wishes
 import ./words
 
 pub const columns = 29
-pub const rows = 21
-
-pub const granted = Style { color: :green }
-pub const refused = Style { color: :red }
+const rows = layout.status_top
 
 pub fn draw(game: App, group: Arrangement) -> Frame {
   var frame = Frame.new((columns, rows))
@@ -32,7 +31,7 @@ pub fn draw(game: App, group: Arrangement) -> Frame {
       0,
       line,
       if is_granted { "✓" } else { "✗" },
-      if is_granted { granted } else { refused },
+      if is_granted { styles.granted } else { styles.refused },
     )
 
     is_theirs = at_cursor is some(who) and wish.people().has(who)
