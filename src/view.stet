@@ -5,6 +5,7 @@ import extra/tui { Key }
 import ./app { App, Question }
 import ./layout
 import ./page
+import ./small_window
 
 data Direction { arrow: Key, letter: Char, right: i8 = 0, back: i8 = 0 }
 
@@ -28,7 +29,7 @@ pub fn show(edit game: App, palette: ColorSupport) {
 
   ui.with_size((columns, rows) => {
     if columns < layout.columns or rows < layout.rows {
-      ui.styled_text(page.small_window(game, rows))
+      ui.styled_text(small_window.message(game, rows))
       return handle_small_window_keys(edit game)
     }
 
