@@ -4,8 +4,9 @@
 // from its lap up to `Sitter.top`, is drawn in those three cells, and nothing is drawn above that.
 // So somebody is in the way of a face's eyes exactly when the rules say that it's hidden.
 import ./layout { place_width }
+import ./palettes { Color, color }
 import ./people { Person }
-import ./picture { Color, Picture, color }
+import ./picture { Picture }
 import ./studio { Sitter }
 
 data Cloth { ground: Color, print: Color }

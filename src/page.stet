@@ -27,7 +27,7 @@ pub fn draw(game: App, palette: ColorSupport) -> Frame {
 
 pub fn print_sheets(game: App, palette: ColorSupport) -> List<Frame> {
   group = game.preview()
-  prints.sheets(family_picture(game, group, palette), group, game.sitting.puzzle.wishes, palette)
+  prints.sheets(family_picture(game, group), group, game.sitting.puzzle.wishes, palette)
 }
 
 fn prints_page(game: App, sheet: Size, palette: ColorSupport) -> Frame {
@@ -52,7 +52,7 @@ fn studio_page(game: App, palette: ColorSupport) -> Frame {
   group = game.preview()
   unused = studio.max_width - game.sitting.puzzle.width
   left = layout.left_margin + unused * layout.place_width / 2
-  marked_picture(game, group, palette).put_on(edit frame, left - portrait.margin, 0, palette)
+  marked_picture(game, group).put_on(edit frame, left - portrait.margin, 0, palette)
   plan.draw(edit frame, left, plan_top, game, group)
   frame.put_frame(wishes_left, 0, wish_list.draw(game, group))
   if game.question is some(question) {
@@ -66,15 +66,15 @@ fn studio_page(game: App, palette: ColorSupport) -> Frame {
 }
 
 // Draws whichever arrangement is showing. Only the player's own photograph is developed.
-fn family_picture(game: App, group: Arrangement, palette: ColorSupport) -> Picture {
+fn family_picture(game: App, group: Arrangement) -> Picture {
   var canvas = portrait.draw(group, game.sitting.puzzle.width, game.sitting.puzzle.wishes)
-  if game.sitting.is_shot and game.showing is :own { canvas.develop(palette) }
+  if game.sitting.is_shot and game.showing is :own { canvas.develop() }
   canvas
 }
 
 // Marks the selected print's crop, and until the shot, the face at the cursor.
-fn marked_picture(game: App, group: Arrangement, palette: ColorSupport) -> Picture {
-  var canvas = family_picture(game, group, palette)
+fn marked_picture(game: App, group: Arrangement) -> Picture {
+  var canvas = family_picture(game, group)
   if game.selected_wish() is some(:print(order)) {
     portrait.mark_crop(edit canvas, crop.framed(group, order.faces))
   }

@@ -2,7 +2,8 @@
 import ./crop { Crop }
 import ./figure
 import ./layout { place_width }
-import ./picture { Area, Picture, color }
+import ./palettes { color }
+import ./picture { Area, Picture }
 import ./studio { Arrangement, Row, Sitter, Width }
 import ./wishes { Wish }
 
@@ -61,7 +62,7 @@ pub fn area_of(cut: Crop) -> Area {
 // Marks are made only in the outer cells of a place, where they can't cover a face.
 pub fn mark_crop(edit canvas: Picture, cut: Crop) {
   area = area_of(cut)
-  canvas.darken_outside(area)
+  canvas.set_off(area)
   for row in area.top..area.bottom {
     (left, right) = if row == area.top {
       ('┏', '┓')
@@ -78,7 +79,9 @@ pub fn mark_crop(edit canvas: Picture, cut: Crop) {
 
 // Points at where this person's face is, even if it's hidden.
 pub fn mark_face(edit canvas: Picture, sitter: Sitter) {
-  canvas.paint(left_of(sitter.place.column), row_of(sitter.chin()), "►     ◄", grease_pencil)
+  (left, row) = (left_of(sitter.place.column), row_of(sitter.chin()))
+  canvas.mark(left, row, '►', grease_pencil)
+  canvas.mark(left + place_width - 1, row, '◄', grease_pencil)
 }
 
 // A striped cloth over a checkered floor. Both are blank where the terminal has no colors.

@@ -185,7 +185,7 @@ test "marks cover no part of a face, and nor does developing" (
   mark_crop(edit canvas, crop.framed(group, [0]))
   for sitter in group.sitters { mark_face(edit canvas, sitter) }
 
-  canvas.develop(:true_color)
+  canvas.develop()
   expect count_faces(canvas) == count_faces(before)
   for sitter in group.sitters {
     face = face_area(sitter, width)

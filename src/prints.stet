@@ -3,7 +3,8 @@ import colors { ColorSupport }
 import extra/tui { Frame, Style }
 import ./crop
 import ./layout
-import ./picture { Picture, color }
+import ./palettes { Shade, color }
+import ./picture { Picture }
 import ./portrait
 import ./studio { Arrangement }
 import ./styles
@@ -59,7 +60,7 @@ fn card_for(whole: Picture, group: Arrangement, order: Order, palette: ColorSupp
   card.put(0, 0, order.title, Style { bold: true })
   card.put(0, 1, note, style)
 
-  white = Style { color: border.on_terminal(palette) }
+  white = Style { color: Shade { color: border }.on_terminal(palette) }
   card.put(0, caption_rows, "▄".repeat(print.columns + 2), white)
   for row in caption_rows + 1..card.rows - 1 {
     card.put(0, row, "█".repeat(print.columns + 2), white)

@@ -1,13 +1,20 @@
-// The colors of the page, as terminals with fewer of them show it.
+// The colors of the page, as each kind of terminal shows it.
+import extra/tui { Frame }
+import ./app { App }
 import ./faces { alone, group_of }
 import ./fixtures { EarlyNumber }
+import ./page
 import ./people { Headwear, Person }
 import ./player { Player }
+import ./portrait
+import ./prints
 import ./puzzle { Number }
 import ./screens { Cells, cells_of }
-import ./studio { Place, Sitter }
+import ./studio { Arrangement, Place, Sitter }
 
-fn screen_of(game: App, palette: ColorSupport) -> Cells { cells_of(draw(game, palette), palette) }
+fn screen_of(game: App, palette: ColorSupport) -> Cells {
+  cells_of(page.draw(game, palette), palette)
+}
 
 // The family has had its picture taken just as it arrived.
 fn after_shot(seed: Int, number: Number) -> App {
@@ -81,7 +88,7 @@ fn views_of(game: App) -> List<App> {
     if looking.selected_wish() is some(:print(_)) { views.push(looking) }
   }
 
-  for sheet in 0..print_sheets(game, :true_color).size {
+  for sheet in 0..page.print_sheets(game, :true_color).size {
     var leafing = copy game
     leafing.screen = :prints(sheet)
     views.push(leafing)
@@ -93,7 +100,7 @@ fn views_of(game: App) -> List<App> {
 // Draws these people where the screen has the family, in 24-bit color, undeveloped and unmarked.
 // The cells that aren't part of a picture have no such color.
 fn plain_drawing(game: App, group: Arrangement) -> Cells {
-  var frame = Frame.new((columns, rows))
+  var frame = Frame.new((80, 24))
   (width, wanted) = (game.sitting.puzzle.width, game.sitting.puzzle.wishes)
   whole = portrait.draw(group, width, wanted)
   if game.screen is :prints(sheet) {
@@ -273,6 +280,16 @@ test "in 16 colors, nothing is dimmed outside a crop" {
   }
 }
 
+test "in 16 colors, a pointer is on black where it covers a crop's mark, and not elsewhere" {
+  // The cursor is on Oumou, who is at the right edge of the only print.
+  var game = App.new(9, 1)
+  game.move_cursor(1, 0)
+  game.select_next(2)
+  cells = screen_of(game, :ansi16).flat_map(line => line)
+  expect cells.filter(cell => cell.glyph is '►' | '◄').map(cell => cell.paper == :black)
+    == [false, true]
+}
+
 // Returns how light one of the 256 colors is, from 0 to 255, or none if it isn't a gray.
 fn gray_level(shade: tui.Color) -> Int? {
   :numbered(number) = shade else return none
@@ -333,7 +350,7 @@ test "the studio and the perfect portraits are given the same colors at 256 as i
   for stage in stages_of(App.new(1960, 3)) {
     if stage.sitting.is_shot and stage.showing is :own { continue }
     for view in views_of(stage) {
-      expect draw(view, :ansi256).runs() == draw(view, :true_color).runs()
+      expect page.draw(view, :ansi256).runs() == page.draw(view, :true_color).runs()
     }
   }
 }
