@@ -247,7 +247,7 @@ pub fn App.start_over_or_ask(edit self) {
     identical(self, App { ..old self, question: :start_over })
   }
 
-  if @has_work_to_lose() { @question = :start_over } else { @start_over() }
+  if @has_moves_to_lose() { @question = :start_over } else { @start_over() }
 }
 
 // Puts the studio back as it was when the family walked in. That can't bring back the film, and
@@ -378,10 +378,13 @@ pub fn App.call_next_family(edit self) {
   }
 }
 
-pub fn App.has_work_to_lose(self) -> Bool { not @sitting.is_shot and not @sitting.moves.is_empty() }
+// Once the shot is taken, the moves that led to it no longer matter.
+pub fn App.has_moves_to_lose(self) -> Bool {
+  not @sitting.is_shot and not @sitting.moves.is_empty()
+}
 
 // Nothing is saved, so quitting loses the tally as well as any moves.
-pub fn App.has_anything_to_lose(self) -> Bool { @has_work_to_lose() or @shots > 0 }
+pub fn App.has_moves_or_tally_to_lose(self) -> Bool { @has_moves_to_lose() or @shots > 0 }
 
 // Nothing calls this. It proves that from any arrangement, following the hints reaches a perfect
 // portrait in no more moves than the assistant said, and that the number falls with each one.

@@ -21,7 +21,7 @@ pub fn wording(game: App, question: Question) -> Wording {
       prompt: "Start over?",
     }
     :quit => Wording {
-      warning: if game.has_work_to_lose() {
+      warning: if game.has_moves_to_lose() {
         "This portrait hasn't been taken, and your moves won't be kept."
       } else {
         "Today's portraits won't be kept."

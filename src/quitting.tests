@@ -130,7 +130,7 @@ test "at any size, q loses no move unasked and no shot is taken unseen" {
   is_perfect = each(true, false)
   _ = if is_perfect { player.solve() } else { player.press(" k ") }
   _ = player.press(each("", "p", "?", " ", "q", if is_perfect { "\t" } else { "s" }))
-  expect player.game.has_work_to_lose()
+  expect player.game.has_moves_to_lose()
 
   for (columns, rows) in [(0, 0), (1, 1), (20, 6), (79, 24), (80, 23), (80, 24), (200, 60)] {
     for first in "qsyn\x1b\r".chars {

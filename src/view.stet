@@ -72,7 +72,7 @@ fn quit_or_ask(edit game: App) {
     ui.quit called
   }
 
-  if game.has_anything_to_lose() {
+  if game.has_moves_or_tally_to_lose() {
     (game.screen, game.question) = (:studio, :quit)
   } else {
     ui.quit()
