@@ -1,6 +1,7 @@
 // The state of the game, and what the player can do to it. This module knows nothing about the
 // screen.
-import ./assistant { Advice, Hint }
+import ./assistant { Hint }
+import ./consultation { Consultation }
 import ./family
 import ./puzzle { Number }
 import ./sitting { Sitting }
@@ -28,14 +29,9 @@ pub type App {
   pub screen: Screen = :studio,
   pub question: Question? = none,
   pub readonly showing: Showing = :own,
-  // The assistant's latest advice. It's private, since the player is told only a move at a time.
-  advice: Advice? = none,
-  // The last hint that was given, until a move is made or undone.
-  pub readonly hint: Hint? = none,
-  // How many hints this family has had.
-  pub readonly hints: Int = 0,
-  // Whether the last key asked the assistant, whose reply then comes before anything else.
-  pub has_just_asked: Bool = false,
+  consultation: Consultation = Consultation.new(),
+  // Whether the assistant has replied, and the player hasn't gone on to anything else.
+  pub readonly is_reply_fresh: Bool = false,
   // How many portraits have been taken, how many of them granted every wish, and how many of those
   // had a hint.
   pub readonly shots: Int = 0,
@@ -79,27 +75,30 @@ pub type App {
   claim 0 <= @helped_shots <= @perfect_shots
   claim every method {
     @helped_shots
-      == old @helped_shots + if @perfect_shots > old @perfect_shots and @hints > 0 { 1 } else { 0 }
+      == old @helped_shots
+        + if @perfect_shots > old @perfect_shots and @consultation.hints_given > 0 { 1 } else { 0 }
   }
 
-  // There's no hint that hasn't been counted, and the count stays until the family leaves.
-  claim @hints >= 0 and if @hint is not none { @hints > 0 }
-  claim every method except [ask_assistant, call_next_family] {
-    @hints == old @hints and identical(@advice, old @advice)
+  // Only asking the assistant changes what it has worked out, or told.
+  claim every method except [ask_for_hint, toggle_advice, call_next_family] {
+    identical(@consultation, old @consultation)
   }
 
-  // A hint is forgotten exactly when a move is made or undone.
-  claim every method except [ask_assistant, call_next_family] {
-    @hint == if @sitting.moves.size == old @sitting.moves.size { old @hint } else { none }
+  // The count of hints stays until the family leaves. A hint stands exactly until a move is made or
+  // undone, or the shot is taken.
+  claim every method except [ask_for_hint, call_next_family] {
+    @consultation.hints_given == old @consultation.hints_given
+      and @consultation.standing_hint(@sitting)
+        == if @sitting.moves.size == old @sitting.moves.size and not @sitting.is_shot {
+          (old @consultation).standing_hint(old @sitting)
+        } else {
+          none
+        }
   }
 
   // What the assistant tells or shows is for this family, from where everyone is now.
-  claim if @advice is some(advice) { advice.is_for(@sitting.puzzle) }
-  claim if @hint is not none or @showing is :advice {
-    @advice is some(advice) and advice.start == @sitting.group
-  }
-
-  claim if @hint is not none and not @sitting.is_shot { @hint == @advice?.hint() }
+  claim @consultation.is_about(@sitting)
+  claim if @showing is :advice { @consultation.is_up_to_date(@sitting) }
 
   // Nothing else uses up the film.
   claim every method except [reach_for_shutter, shoot, call_next_family] {
@@ -120,14 +119,14 @@ pub type App {
   }
 
   // So is the assistant's portrait.
-  claim every method except [ask_assistant] {
+  claim every method except [toggle_advice] {
     if @showing is :advice { old @showing is :advice }
   }
 
 pub fn App.new(seed: Int, number: Number) -> App {
   claim result.seed == seed and result.number == number and result.sitting.is_fresh()
   claim result.shots == 0 and result.perfect_shots == 0 and result.helped_shots == 0
-  claim result.hints == 0
+  claim result.hints_given() == 0
 
   visit = Sitting.new(puzzle.generate(seed, number))
   App { seed, number, cursor: visit.group.sitters[family.grandmother].place, sitting: visit }
@@ -149,7 +148,7 @@ pub fn App.preview(self) -> Arrangement {
   claim result.has_same_people(@sitting.puzzle.arrival) and result.fits(@sitting.puzzle.width)
 
   if @showing is :answer { return @sitting.puzzle.answer() }
-  if @showing is :advice { return (@advice else panic("it was asked for")).portrait() }
+  if @showing is :advice { return @consultation.portrait() }
   var group = copy @sitting.group
   if @leading_from is some(from) { group.swap(from, @cursor) }
   group
@@ -198,7 +197,6 @@ pub fn App.pick_or_place(edit self) {
 
   if @leading_from.take() is some(from) {
     @sitting.swap(from, @cursor)
-    if from != @cursor { @hint = none }
   } else if not @sitting.is_shot and @sitting.group.who_is_at(@cursor) is not none {
     @leading_from = @cursor
   }
@@ -225,7 +223,7 @@ pub fn App.undo(edit self) {
   }
 
   if @leading_from is not none { return @cancel() }
-  if @sitting.undo() is some(from) { (@cursor, @hint) = (from, none) }
+  if @sitting.undo() is some(from) { @cursor = from }
 }
 
 // Everyone is where they arrived, and the cursor is on the grandmother. No move is being tried, no
@@ -257,55 +255,67 @@ pub fn App.start_over(edit self) {
   claim @question == old @question
 
   if @sitting.is_shot { return }
-  if not @sitting.moves.is_empty() { @hint = none }
   @sitting.start_over()
   (@leading_from, @selected) = (none, none)
   @cursor = @sitting.group.sitters[family.grandmother].place
 }
 
 // Calls off the move that's being tried, and tries the one that the assistant suggests, if any.
-// After the shot, it turns from the photograph to where the hints would have led, or back.
-pub fn App.ask_assistant(edit self) {
-  claim identical(@sitting, old @sitting)
+pub fn App.ask_for_hint(edit self) {
+  claim identical(@sitting, old @sitting) and @showing == old @showing
   claim if @sitting.is_shot or @sitting.grants_every_wish() {
-    @leading_from is none and @hint == old @hint and @hints == old @hints
+    @leading_from is none and identical(@consultation, old @consultation)
   } else {
-    @hint_on_show() is not none and @hints == old @hints + if old @hint is none { 1 } else { 0 }
+    @previewed_hint() is not none
+      and @hints_given()
+        == (old self).hints_given() + if (old self).standing_hint() is none { 1 } else { 0 }
   }
 
+  if @sitting.is_shot { return }
+  if @leading_from is not none { @cancel() }
+  @is_reply_fresh = true
+  if @sitting.is_perfect() { return }
+
+  move = @consultation.give_hint(@sitting).move
+  if @sitting.group.who_is_at(move.from) is none { panic("a hint leads someone") }
+  (@leading_from, @cursor) = (move.from, move.to)
+}
+
+// After the shot, turns to the portrait that the hints would have led to, or back to the
+// photograph. If that was perfect, the assistant only says so.
+pub fn App.toggle_advice(edit self) {
+  claim identical(@sitting, old @sitting)
+  claim if not @sitting.is_shot { identical(self, old self) }
   claim (@showing is :advice)
     == (@sitting.is_shot and not @sitting.grants_every_wish() and old @showing != :advice)
 
+  if not @sitting.is_shot { return }
   if @showing is :advice {
     @showing = :own
     return
   }
 
-  if @leading_from is not none { @cancel() }
-  @has_just_asked = true
+  @is_reply_fresh = true
   if @sitting.is_perfect() { return }
-
-  advice = assistant.advise(@sitting.puzzle, @sitting.group, @advice)
-  if @sitting.is_shot {
-    (@advice, @showing) = (advice, :advice)
-    return
-  }
-
-  hint = advice.hint() else panic("someone has to move")
-  if @sitting.group.who_is_at(hint.move.from) is none { panic("a hint leads someone") }
-  if @hint is none { @hints += 1 }
-  (@advice, @hint, @leading_from, @cursor) = (advice, hint, hint.move.from, hint.move.to)
+  @consultation.update_advice(@sitting)
+  @showing = :advice
 }
 
-// Returns the hint if it's the move that's being tried.
-pub fn App.hint_on_show(self) -> Hint? {
-  hint = try @hint
+pub fn App.dismiss_reply(edit self) { @is_reply_fresh = false }
+
+pub fn App.hints_given(self) -> Int { @consultation.hints_given }
+
+pub fn App.standing_hint(self) -> Hint? { @consultation.standing_hint(@sitting) }
+
+// Returns the standing hint if it's the move that's being tried.
+pub fn App.previewed_hint(self) -> Hint? {
+  hint = try @standing_hint()
   if @leading_from == hint.move.from and @cursor == hint.move.to { hint } else { none }
 }
 
 // Returns how far the photograph is from the assistant's portrait, while that's showing.
 pub fn App.moves_away(self) -> Size? {
-  if @showing is :advice { @advice?.moves_left() } else { none }
+  if @showing is :advice { @consultation.moves_left() } else { none }
 }
 
 // Steps through the wishes, with a stop at none of them between the last and the first.
@@ -349,7 +359,7 @@ pub fn App.shoot(edit self) {
   @shots += 1
   if @sitting.is_perfect() {
     @perfect_shots += 1
-    if @hints > 0 { @helped_shots += 1 }
+    if @hints_given() > 0 { @helped_shots += 1 }
   }
 }
 
@@ -364,7 +374,10 @@ pub fn App.toggle_answer(edit self) {
 pub fn App.call_next_family(edit self) {
   // A family is never sent away before its shot.
   claim if old @sitting.is_shot {
-    @seed == old @seed and @number == old @number + 1 and @sitting.is_fresh() and @hints == 0
+    @seed == old @seed
+      and @number == old @number + 1
+      and @sitting.is_fresh()
+      and @hints_given() == 0
   } else {
     identical(self, old self)
   }
@@ -392,16 +405,16 @@ pub fn following_hints_ends_perfect(take game: App) -> Bool {
   claim result
 
   if game.sitting.is_shot { return true }
-  game.ask_assistant()
-  said = game.hint_on_show()?.moves_left else 0
+  game.ask_for_hint()
+  said = game.previewed_hint()?.moves_left else 0
   for made in 0..said {
     invariant game.sitting.grants_every_wish()
-      or game.hint_on_show() is some(hint) and hint.moves_left == said - made
+      or game.previewed_hint() is some(hint) and hint.moves_left == said - made
 
     if game.sitting.is_perfect() { return true }
-    if game.hint_on_show()?.moves_left != said - made { return false }
+    if game.previewed_hint()?.moves_left != said - made { return false }
     game.pick_or_place()
-    game.ask_assistant()
+    game.ask_for_hint()
   }
 
   game.sitting.is_perfect()

@@ -64,7 +64,7 @@ test "being told that nobody needs to move isn't help, but a declined hint is" {
 test "a hint is given over a selected wish, and the arrows lead that person elsewhere" {
   var player = Player.new(9, 1)
   expect moves_remaining(player.press("\ti")) == 2
-  hint = player.game.hint else panic("there's no hint")
+  hint = player.game.standing_hint() else panic("there's no hint")
   screen = player.press(if hint.move.to.column == 0 { "l" } else { "h" })
   expect player.game.leading_from == hint.move.from and player.game.cursor != hint.move.to
   expect not screen.contains("Hint:") and screen.contains("Nobody's head or headwear may")
@@ -141,7 +141,7 @@ test "a hint's number falls if its move is made by hand, from the other end" {
   var player = Player.new(1960, 3)
   var left = moves_remaining(player.press("i")) else panic("there's no hint")
   while left > 1 {
-    move = player.game.hint?.move else panic("there's no hint")
+    move = player.game.standing_hint()?.move else panic("there's no hint")
     is_swap = player.game.sitting.group.who_is_at(move.to) is not none
     (from, to) = if is_swap { (move.to, move.from) } else { (move.from, move.to) }
     left -= 1

@@ -14,7 +14,7 @@ import ./view
 // The answer can reach the screen only by way of the preview, which keeps it back until the shot,
 // or of the assistant, who has to be asked and tells one move.
 claim never uses puzzle.Puzzle.answer except [App.preview, assistant.advise]
-claim never uses assistant.advise except [App.ask_assistant]
+claim never uses assistant.advise except [App.ask_for_hint, App.toggle_advice]
 claim never uses assistant.Advice.portrait except [App.preview]
 
 type FamilyNumber = u32 where it >= 1, "has to be 1 or more"

@@ -76,7 +76,7 @@ fn stages_of(take game: App) -> List<App> {
   stages.push(game)
   game.toggle_answer()
   stages.push(game)
-  game.ask_assistant()
+  game.toggle_advice()
   stages + [game]
 }
 

@@ -8,6 +8,9 @@ pub type Sitting {
   pub readonly group: Arrangement,
   // The moves that can be undone, oldest first.
   pub readonly moves: List<Move> = [],
+  // How many moves have been made or taken back. It only rises, so it tells whether anyone has
+  // moved since some earlier time, even if they're back where they were.
+  pub readonly changes: Int = 0,
   pub readonly is_shot: Bool = false,
 }
   // The people in the studio are always the ones who arrived.
@@ -20,6 +23,11 @@ pub type Sitting {
   // The moves are the whole story of how everyone got from where they arrived to where they are.
   claim every who, sitter in @group.sitters {
     sitter.place == place_after(@puzzle.arrival.sitters[who].place, @moves)
+  }
+
+  // Each move counts as a change when it's made, and again if it's taken back.
+  claim every method {
+    @changes == old @changes + (@moves.size - old @moves.size).abs()
   }
 
   // The family and its wishes never change.
@@ -53,6 +61,7 @@ pub fn Sitting.swap(edit self, a: Place, b: Place) {
   if @is_shot or a == b { return }
   @group.swap(a, b)
   @moves.push(Move { from: a, to: b })
+  @changes += 1
 }
 
 // Takes back the last move, and returns the place that it began from.
@@ -69,6 +78,7 @@ pub fn Sitting.undo(edit self) -> Place? {
   if @is_shot { return none }
   move = try @moves.pop()
   @group.swap(move.from, move.to)
+  @changes += 1
   move.from
 }
 
@@ -77,6 +87,7 @@ pub fn Sitting.start_over(edit self) {
   claim if not old @is_shot { @is_fresh() }
 
   if @is_shot { return }
+  @changes += @moves.size
   (@group, @moves) = (@puzzle.arrival, [])
 }
 
@@ -113,7 +124,7 @@ pub fn undo_reverses_a_move(take visit: Sitting, a: Place, b: Place) -> Bool {
   var after = copy visit
   after.swap(a, b)
   _ = after.undo()
-  after == visit
+  after == Sitting { ..visit, changes: after.changes }
 }
 
 // Nothing calls this either. It proves that no sitting is ever lost before its shot: from wherever

@@ -26,7 +26,8 @@ test "starting over brings back the way they arrived, and leaves nothing to undo
   for move in moves { sitting.swap(move.from, move.to) }
 
   sitting.start_over()
-  expect sitting == large_sitting() and sitting.undo() is none
+  expect sitting == Sitting { ..large_sitting(), changes: sitting.changes }
+    and sitting.undo() is none
 }
 
 test "each undo takes back one move, latest first" (moves: List<Move>) {

@@ -37,8 +37,8 @@ fn topic(game: App, group: Arrangement) -> Topic {
 
 // A hint lasts while its move is being tried, and any other reply until the next key.
 fn assistants_reply(game: App) -> Topic? {
-  if game.hint_on_show() is some(hint) { return :hint(hint) }
-  if not game.has_just_asked { return none }
+  if game.previewed_hint() is some(hint) { return :hint(hint) }
+  if not game.is_reply_fresh { return none }
   if game.moves_away() is some(moves) { return :moves_away(moves) }
   if not game.sitting.is_perfect() { return none }
   if game.sitting.is_shot { :nobody_needed_to_move } else { :nobody_needs_to_move }

@@ -96,8 +96,10 @@ fn pressed(letter: Char) -> Bool { ui.is_pressed(:char(letter)) }
 fn pressed_space_or_enter() -> Bool { pressed(' ') or ui.is_pressed(:enter) }
 
 fn handle_studio_keys(edit game: App) {
+  // The assistant's reply lasts until the next key, even one that does nothing else. So this sees
+  // each key first, and returns false to pass it on to the handlers below.
   ui.intercept_keys(_ => {
-    game.has_just_asked = false
+    game.dismiss_reply()
     false
   })
 
@@ -113,7 +115,10 @@ fn handle_studio_keys(edit game: App) {
   if ui.is_pressed(:tab, mods: :shift) { game.select_next(-1) }
   if pressed('u') { game.undo() }
   if pressed('r') { game.start_over_or_ask() }
-  if pressed('i') { game.ask_assistant() }
+  if pressed('i') {
+    if game.sitting.is_shot { game.toggle_advice() } else { game.ask_for_hint() }
+  }
+
   if pressed('p') { game.screen = :prints(0) }
   if pressed('?') { game.screen = :help }
   if pressed('s') { game.reach_for_shutter() }

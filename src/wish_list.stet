@@ -16,9 +16,9 @@ pub fn draw(game: App, group: Arrangement) -> Frame {
   frame.put(0, 0, "The {game.sitting.puzzle.surname} family", Style { bold: true })
   frame.put(0, 1, "{wishes.count_granted(wanted, group)} of {wanted.size} wishes granted", Style {})
 
-  if game.hints > 0 {
+  if game.hints_given() > 0 {
     // It's on the right, since a long seed puts the family's number on this line too.
-    hints = game.hints.with_noun("hint", "hints")
+    hints = game.hints_given().with_noun("hint", "hints")
     frame.put(columns - hints.size, 2, hints, Style { color: :cyan })
   }
 
