@@ -34,12 +34,10 @@ pub fn Picture.mark(edit self, column: Int, row: Int, glyph: Char, ink: Color) {
 
 // Paints cells that nothing shows through.
 pub fn Picture.fill(edit self, column: Int, row: Int, pattern: Str, ink: Color, paper: Color) {
-  for offset, glyph in pattern.char_list() {
-    @lines[row][column + offset] = Cell {
-      glyph,
-      ink: Shade { color: ink },
-      paper: Shade { color: paper },
-    }
+  var at = column
+  for glyph in pattern.chars {
+    @lines[row][at] = Cell { glyph, ink: Shade { color: ink }, paper: Shade { color: paper } }
+    at += 1
   }
 }
 
