@@ -54,19 +54,14 @@ The points under a rule give the details of how the game keeps it today.
 
 ## Other rules that a player would notice
 
-### Families and wishes
-- The rows from the camera back are the mat, the bench, the floor and the step. Anyone may be put in
-  any of them, and people only hide those in their own column.
-- "Beside" is the next place in the same row. "Right behind" is the same column, one row back.
-  "Away from" rules out all eight places around someone.
+### Families and moves
 - Every family wants the grandparents on the bench and the baby on the mat. The baby takes a place
   of its own, and the grandmother always wears a tall headwrap.
-- A family arrives with no more than a third of its wishes granted. Smaller ones get fewer columns.
+- Smaller families get fewer columns.
 - Any arrangement that grants every wish is perfect, whether or not it's the family's own.
 - A couple without children orders "The newlyweds". If a family orders more than one such print,
   each is titled by its couple, with the grandparents' own child first: "Fanta and Karim".
 - A move is previewed, wishes and all, before it's made. Pressing s in the middle of one makes it.
-- The game asks before a shot that leaves a wish ungranted.
 - Families keep coming until the player quits.
 
 ### The picture
@@ -82,7 +77,6 @@ The points under a rule give the details of how the game keeps it today.
   even if a wish is selected. If it loses any wish that's granted, they say that it's only for now.
 - A hint's number falls when the hinted move is made, even by hand. After other moves or an undo, the
   assistant starts from where everyone then is.
-- A hint comes within a second, and the same seed and keys give the same hints.
 - A hint counts when it's shown, even if it's declined or undone. Asking again before a move is made
   or undone repeats it, and doesn't count. The studio screen shows the family's count only once it
   has one, and the tally speaks of help only if some perfect portrait had any.

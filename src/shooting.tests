@@ -1,7 +1,19 @@
 // s, and then the answer and the next family.
 import ./app { App }
 import ./player { Player, escape, keys_to, swap_moussa_and_oumou }
-import ./screens { status_of }
+import ./screens { plan_of, status_of }
+
+test "README.md's first portrait goes as it says" {
+  var player = Player.new(9, 1)
+  arrival = player.press("")
+  expect arrival.contains("1 of 5 wishes granted") and arrival.contains("Drissa [Inna]  Oumou")
+  expect plan_of(arrival) == ["Moussa · Adja", "· · Fanta", "Drissa Inna Oumou", "Assa · ·"]
+  expect player.press("hkk lljj kk hjjj ").contains("5 of 5 wishes granted")
+  expect status_of(player.press("s")) == [
+    "Click! \"I ni ce!\" The Diarra family thanks you, and will hang it by the door.",
+    "Perfect portraits so far: 1 of 1.",
+  ]
+}
 
 test "a perfect portrait is taken at once, and counted when the next family comes" {
   var player = Player.new(3, 1)
